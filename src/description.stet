@@ -1,0 +1,162 @@
+// Reads the description of a join:
+//
+//     table orders 1,500,000 rows (order_id, customer_id) key (order_id)
+//     table visits 80,000 rows (customer_id, day) distinct
+//     order visits, orders
+import scan { Scanner }
+import unicode
+import ./join { Column, ColumnId, Join, RowCount, Table, TableId }
+
+pub data Description {
+  join: Join,
+  orders: List<List<TableId>>,  // Each has every table once.
+}
+
+// A name, and where it was written, for errors.
+data Name { text: Text, offset: Size }
+
+const size_bytes = ascii_set("0123456789,_")
+
+pub fn parse(text: Str) -> Description {
+  var scanner = scan.new(text.trim_prefix("\u{feff}"), scan.Comments { line: "#" })
+  var join = Join { tables: [], columns: [] }, orders = List<List<Name>>()
+  while scanner.skip_to_token() is not none {
+    if eat_keyword(edit scanner, "table") {
+      read_table(edit scanner, edit join)
+    } else if eat_keyword(edit scanner, "order") {
+      orders.push(read_names(edit scanner, "table"))
+    } else if join.tables.is_empty() {
+      fail scanner.error("expected `table`, as in: table users 500 rows (id, city) key (id)")
+    } else {
+      fail scanner.error("expected `table` or `order`, or a table's `key` or `distinct`")
+    }
+  }
+
+  if join.tables.is_empty() { fail scanner.error("expected at least one table") }
+  resolved = orders.map(names => resolve_order(scanner, join.tables, names))
+  Description { join, orders: resolved }
+}
+
+fn read_table(edit scanner: Scanner, edit join: Join) {
+  name = read_name(edit scanner, "table")
+  if join.tables.any(other => other.name == name.text) {
+    fail scanner.error_at(name.offset, "there's already a table called {name.text}")
+  }
+
+  rows = read_size(edit scanner)
+  var columns = List<ColumnId>()
+  for column in read_column_list(edit scanner) {
+    columns.push(find_column(join, column) else add_column(edit join, :named(column.text)))
+  }
+
+  var keys = read_keys(edit scanner, join, name, columns)
+  if keys.is_empty() {
+    row_number = add_column(edit join, :row_number)
+    columns.push(row_number)
+    keys.push([row_number])
+  }
+
+  join.tables.push(Table { name: name.text, rows, columns, keys })
+}
+
+fn find_column(join: Join, name: Name) -> ColumnId? {
+  join.columns.find_where(column => column is :named(text) and text == name.text)
+}
+
+fn add_column(edit join: Join, take column: Column) -> ColumnId {
+  join.columns.push(column)
+  join.columns.size - 1
+}
+
+fn read_keys(
+  edit scanner: Scanner,
+  join: Join,
+  table_name: Name,
+  columns: [ColumnId],
+) -> List<List<ColumnId>> {
+  var keys = List<List<ColumnId>>()
+  loop {
+    if eat_keyword(edit scanner, "distinct") {
+      keys.push(copy columns)
+    } else if eat_keyword(edit scanner, "key") {
+      names = read_column_list(edit scanner)
+      keys.push(names.map(name => {
+        if find_column(join, name) is some(column) and columns.has(column) { return column }
+        fail scanner.error_at(name.offset, "{table_name.text} has no column called {name.text}")
+      }))
+    } else {
+      return keys
+    }
+  }
+}
+
+fn read_size(edit scanner: Scanner) -> RowCount {
+  _ = scanner.skip_to_token()
+  start = scanner.offset()
+  groups = scanner.eat_while(size_bytes).replace("_", ",").split(',').map(group => Text(group))
+
+  // "1,5" might mean one and a half million, and reading it as 15 would make a ceiling too low.
+  is_grouped = 1 <= groups[0].size
+    and (groups.size == 1 or groups[0].size <= 3)
+    and groups[1..].all(group => group.size == 3)
+  if not is_grouped or not (eat_keyword(edit scanner, "rows") or eat_keyword(edit scanner, "row")) {
+    fail scanner.error_at(start, "expected a size, such as 1500 rows or 1,500 rows")
+  }
+
+  groups.join("").to_int()
+    else fail scanner.error_at(start, "a size can't be above {Int.max_value().with_commas()}")
+}
+
+fn read_column_list(edit scanner: Scanner) -> List<Name> {
+  scanner.expect_token("(")
+  names = read_names(edit scanner, "column")
+  if not scanner.eat_token(")") { fail scanner.error("expected a comma or `)`") }
+  names
+}
+
+// Reads one or more different names, with commas between them.
+fn read_names(edit scanner: Scanner, kind: Str) -> List<Name> {
+  var names = List<Name>()
+  loop {
+    name = read_name(edit scanner, kind)
+    if names.any(other => other.text == name.text) {
+      fail scanner.error_at(name.offset, "{name.text} is listed twice")
+    }
+
+    names.push(name)
+    if not scanner.eat_token(",") { return names }
+  }
+}
+
+fn read_name(edit scanner: Scanner, kind: Str) -> Name {
+  _ = scanner.skip_to_token()
+  offset = scanner.offset()
+  text = scanner.eat_chars_while(is_name_char)
+  if text.is_empty() { fail scanner.error("expected the name of a {kind}") }
+  Name { text, offset }
+}
+
+fn is_name_char(c: Char) -> Bool { unicode.is_letter(c) or c is '0'..='9' | '_' | '.' | '$' }
+
+fn eat_keyword(edit scanner: Scanner, keyword: Str) -> Bool {
+  _ = scanner.skip_to_token()
+  var ahead = scanner
+  if ahead.eat_chars_while(is_name_char) != keyword { return false }
+  scanner = ahead
+  true
+}
+
+fn resolve_order(scanner: Scanner, tables: [Table], names: [Name]) -> List<TableId> {
+  order: List<TableId> = names.map(name => {
+    tables.find_where(each => each.name == name.text)
+      else fail scanner.error_at(name.offset, "there's no table called {name.text}")
+  })
+
+  for id, each in tables {
+    if not order.has(id) {
+      fail scanner.error_at(names[0].offset, "this order leaves out {each.name}")
+    }
+  }
+
+  order
+}

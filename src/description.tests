@@ -1,0 +1,76 @@
+import tasks
+
+const sample = """
+  # Orders may come before their tables.
+  order visits, orders
+  table orders 1,500,000 rows (order_id, customer_id)
+    key (order_id)
+  table visits 80_000 rows (customer_id, day) distinct  # one a day
+  """
+
+fn error_in(text: Str) -> Text {
+  _ = parse(text) catch e { return "{e.line}:{e.column}: {e.message}" }
+  "no error"
+}
+
+test "reads tables, keys and orders" {
+  expect parse(sample) == Description {
+    join: Join {
+      tables: [
+        Table { name: "orders", rows: 1_500_000, columns: [0, 1], keys: [[0]] },
+        Table { name: "visits", rows: 80_000, columns: [1, 2], keys: [[1, 2]] },
+      ],
+      columns: [:named("order_id"), :named("customer_id"), :named("day")],
+    },
+    orders: [[1, 0]],
+  }
+}
+
+test "each table with no key gets its own row number" {
+  join = parse("table r 1 row (a) table s 0 rows (a)").join
+  expect join.columns == [:named("a"), :row_number, :row_number]
+  expect join.tables.map(each => each.keys) == [[[1]], [[2]]]
+}
+
+test "names may be keywords or use any letters, and their case matters" {
+  join =
+    parse("\u{feff}table order 5 rows (key, Key, größe)\r\nkey (key) key (Key) order order").join
+  expect join.columns == [:named("key"), :named("Key"), :named("größe")]
+  expect join.tables[0].keys == [[0], [1]]
+}
+
+test "any size reads back" (rows: RowCount) {
+  expect parse("table r {each("{rows}", rows.with_commas())} rows (a)").join.tables[0].rows == rows
+}
+
+test "a size that could be misread is refused" {
+  size = each("", "-5", "1,5", "1.5", "1.500", "1234,567", ",500", "500,", "1e6", "5k", "1 500")
+  expect error_in("table r {size} rows (a)").ends_with("such as 1500 rows or 1,500 rows")
+}
+
+test "each mistake is named, with its place" {
+  expect error_in("# nothing\n") == "2:1: expected at least one table"
+  expect error_in("tables r").starts_with("1:1: expected `table`, as in")
+  expect error_in("table (a)") == "1:7: expected the name of a table"
+  expect error_in("table r 9223372036854775808 rows (a)")
+    == "1:9: a size can't be above 9,223,372,036,854,775,807"
+  expect error_in("table r 5 rows ()") == "1:17: expected the name of a column"
+  expect error_in("table r 5 rows (a b)") == "1:19: expected a comma or `)`"
+  expect error_in("table r 5 rows (a, a)") == "1:20: a is listed twice"
+  expect error_in("table r 5 rows (a) unique (a)")
+    == "1:20: expected `table` or `order`, or a table's `key` or `distinct`"
+
+  r = "table r 5 rows (a)\n"
+  expect error_in(r + r) == "2:7: there's already a table called r"
+  expect error_in(r + "table s 5 rows (b) key (a)") == "2:25: s has no column called a"
+  expect error_in(r + "order r, s") == "2:10: there's no table called s"
+  expect error_in(r + "order r, r") == "2:10: r is listed twice"
+  expect error_in(r + "table s 5 rows (b)\norder s") == "3:7: this order leaves out r"
+}
+
+test "damaged input doesn't hang or panic" (position: u16, new_byte: u8?) {
+  var input = copy sample.bytes
+  index = Int(position) % input.size
+  if new_byte is some(byte) { input[index] = byte } else { input.truncate(index) }
+  _ = tasks.isolated(limits: tasks.Limits { cpu: :total(1s) }, () => error_in(input.utf8_lossy()))
+}
