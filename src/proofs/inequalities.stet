@@ -1,0 +1,123 @@
+// The inequalities behind the guarantee. They're usually stated with roots or logarithms, and are
+// restated here for whole numbers.
+
+// Bernoulli's inequality.
+proof fn bernoulli(p: Int, q: Int, n: Int) {
+  require p >= 0, q >= 0, n >= 0
+  claim (n + 1) * p * q.power(n) <= p.power(n + 1) + n * q.power(n + 1)
+
+  if n > 0 {
+    bernoulli(p, q, n - 1)
+    lower = q.power(n - 1)
+    power_grows_with_base(0, q, n - 1)
+    prove q.power(n) == q * lower and q.power(n + 1) == q * q * lower
+    mul_monotonic(n * p * lower, p.power(n) + (n - 1) * q * lower, p)
+    prove (p - q) * (p - q) >= 0
+    mul_nonnegative(n, lower)
+    mul_nonnegative(n * lower, (p - q) * (p - q))
+  }
+}
+
+// What one more number does to a mean of n numbers.
+proof fn mean_step(total: Int, v: Int, n: Int) {
+  require total >= 0, v >= 0, n >= 1
+  claim total.power(n) * v * (n + 1).power(n + 1) <= (total + v).power(n + 1) * n.power(n)
+
+  p = n * (total + v)
+  q = (n + 1) * total
+  bernoulli(p, q, n)
+  power_of_product(n, total + v, n + 1)
+  power_of_product(n + 1, total, n)
+  prove q.power(n + 1) == q * q.power(n)
+  prove (n + 1) * n * v * q.power(n) <= p.power(n + 1)
+  prove n.power(n + 1) == n * n.power(n) and (n + 1).power(n + 1) == (n + 1) * (n + 1).power(n)
+  cancel(total.power(n) * v * (n + 1).power(n + 1), (total + v).power(n + 1) * n.power(n), n)
+}
+
+// The geometric mean of x copies of u and y copies of v is at most their arithmetic mean.
+proof fn geometric_mean_is_lower(u: Int, v: Int, x: Int, y: Int) {
+  require u >= 0, v >= 0, x >= 1, y >= 0
+  claim u.power(x) * v.power(y) * (x + y).power(x + y) <= (x * u + y * v).power(x + y)
+  decreases y
+
+  if y == 0 {
+    power_of_product(x, u, x)
+  } else {
+    n = x + y - 1
+    total = x * u + (y - 1) * v
+    geometric_mean_is_lower(u, v, x, y - 1)
+    mean_step(total, v, n)
+    prove total + v == x * u + y * v
+    prove v.power(y) == v * v.power(y - 1)
+    mul_nonnegative(v, (n + 1).power(n + 1))
+    mul_monotonic(
+      u.power(x) * v.power(y - 1) * n.power(n),
+      total.power(n),
+      v * (n + 1).power(n + 1),
+    )
+    cancel(u.power(x) * v.power(y) * (n + 1).power(n + 1), (total + v).power(n + 1), n.power(n))
+  }
+}
+
+// a^x * b^y
+pub spec fn blend(a: Int, b: Int, x: Int, y: Int) -> Int { a.power(x) * b.power(y) }
+
+// Of all the ways to split a whole into a and b, the proportion x to y has the largest blend.
+pub proof fn blend_of_disjoint_parts(a: Int, b: Int, whole: Int, x: Int, y: Int) {
+  require a >= 0, b >= 0, a + b <= whole, x >= 1, y >= 1
+  claim blend(a, b, x, y) * (x + y).power(x + y) <= blend(x, y, x, y) * whole.power(x + y)
+
+  geometric_mean_is_lower(a * y, b * x, x, y)
+  prove x * (a * y) + y * (b * x) == (x * y) * (a + b)
+  power_of_product(a, y, x)
+  power_of_product(b, x, y)
+  power_of_product(x * y, a + b, x + y)
+  power_of_product(x, y, x + y)
+  power_of_sum(x, x, y)
+  power_of_sum(y, x, y)
+  common = x.power(y) * y.power(x)
+  cancel(blend(a, b, x, y) * (x + y).power(x + y), blend(x, y, x, y) * (a + b).power(x + y), common)
+  power_grows_with_base(a + b, whole, x + y)
+  mul_monotonic((a + b).power(x + y), whole.power(x + y), blend(x, y, x, y))
+}
+
+pub proof fn blend_of_any_parts(a: Int, b: Int, whole: Int, x: Int, y: Int) {
+  require 0 <= a <= whole, 0 <= b <= whole, x >= 0, y >= 0
+  claim 0 <= blend(a, b, x, y) <= whole.power(x + y)
+
+  blend_grows(a, b, whole, whole, x, y)
+  power_of_sum(whole, x, y)
+}
+
+pub proof fn blend_grows(a: Int, b: Int, high_a: Int, high_b: Int, x: Int, y: Int) {
+  require 0 <= a <= high_a, 0 <= b <= high_b
+  claim 0 <= blend(a, b, x, y) <= blend(high_a, high_b, x, y)
+
+  power_grows_with_base(a, high_a, x)
+  power_grows_with_base(b, high_b, y)
+  product_grows(a.power(x), b.power(y), high_a.power(x), high_b.power(y))
+}
+
+pub proof fn blend_of_powers(a: Int, b: Int, x: Int, y: Int, n: Int) {
+  require x >= 0, y >= 0, n >= 0
+  claim blend(a.power(n), b.power(n), x, y) == blend(a, b, x, y).power(n)
+
+  powers_commute(a, n, x)
+  powers_commute(b, n, y)
+  power_of_product(a.power(x), b.power(y), n)
+}
+
+pub proof fn powers_commute(base: Int, m: Int, n: Int) {
+  require m >= 0, n >= 0
+  claim base.power(m).power(n) == base.power(n).power(m)
+
+  power_of_power(base, m, n)
+  power_of_power(base, n, m)
+}
+
+pub proof fn cancel(a: Int, b: Int, factor: Int) {
+  require factor >= 1, a * factor <= b * factor
+  claim a <= b
+
+  scaling_keeps_order(a, b, factor)
+}
