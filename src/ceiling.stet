@@ -114,7 +114,8 @@ pub fn is_chain(tables: [Table], start: [ColumnId], lookups: [Lookup]) -> Bool {
     lookup.table_id < tables.size
       and lookup.key_index < tables[lookup.table_id].keys.size
       and tables[lookup.table_id].keys[lookup.key_index].all(column => {
-        is_known(tables, start, lookups[..at], column)
+        tables[lookup.table_id].columns.has(column)
+          and is_known(tables, start, lookups[..at], column)
       })
   }
 }

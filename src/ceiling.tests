@@ -54,3 +54,8 @@ test "a weight counts toward what its table determines, and nothing else" {
   cover.weights[1].lookups = by_first_key([0])
   expect verdict(shop, cover) == "refused"
 }
+
+test "a key has to be made of its table's own columns" {
+  tables = [Table { name: "r", rows: 5, columns: [0], keys: [[1]] }]
+  expect not is_chain(tables, [0, 1], by_first_key([0]))
+}

@@ -1,5 +1,6 @@
 // The inequalities behind the guarantee. They're usually stated with roots or logarithms, and are
 // restated here for whole numbers.
+import /src/root
 
 // Bernoulli's inequality.
 proof fn bernoulli(p: Int, q: Int, n: Int) {
@@ -60,10 +61,10 @@ proof fn geometric_mean_is_lower(u: Int, v: Int, x: Int, y: Int) {
 }
 
 // a^x * b^y
-pub spec fn blend(a: Int, b: Int, x: Int, y: Int) -> Int { a.power(x) * b.power(y) }
+spec fn blend(a: Int, b: Int, x: Int, y: Int) -> Int { a.power(x) * b.power(y) }
 
 // Of all the ways to split a whole into a and b, the proportion x to y has the largest blend.
-pub proof fn blend_of_disjoint_parts(a: Int, b: Int, whole: Int, x: Int, y: Int) {
+proof fn blend_of_disjoint_parts(a: Int, b: Int, whole: Int, x: Int, y: Int) {
   require a >= 0, b >= 0, a + b <= whole, x >= 1, y >= 1
   claim blend(a, b, x, y) * (x + y).power(x + y) <= blend(x, y, x, y) * whole.power(x + y)
 
@@ -81,7 +82,7 @@ pub proof fn blend_of_disjoint_parts(a: Int, b: Int, whole: Int, x: Int, y: Int)
   mul_monotonic((a + b).power(x + y), whole.power(x + y), blend(x, y, x, y))
 }
 
-pub proof fn blend_of_any_parts(a: Int, b: Int, whole: Int, x: Int, y: Int) {
+proof fn blend_of_any_parts(a: Int, b: Int, whole: Int, x: Int, y: Int) {
   require 0 <= a <= whole, 0 <= b <= whole, x >= 0, y >= 0
   claim 0 <= blend(a, b, x, y) <= whole.power(x + y)
 
@@ -89,7 +90,7 @@ pub proof fn blend_of_any_parts(a: Int, b: Int, whole: Int, x: Int, y: Int) {
   power_of_sum(whole, x, y)
 }
 
-pub proof fn blend_grows(a: Int, b: Int, high_a: Int, high_b: Int, x: Int, y: Int) {
+proof fn blend_grows(a: Int, b: Int, high_a: Int, high_b: Int, x: Int, y: Int) {
   require 0 <= a <= high_a, 0 <= b <= high_b
   claim 0 <= blend(a, b, x, y) <= blend(high_a, high_b, x, y)
 
@@ -98,7 +99,7 @@ pub proof fn blend_grows(a: Int, b: Int, high_a: Int, high_b: Int, x: Int, y: In
   product_grows(a.power(x), b.power(y), high_a.power(x), high_b.power(y))
 }
 
-pub proof fn blend_of_powers(a: Int, b: Int, x: Int, y: Int, n: Int) {
+proof fn blend_of_powers(a: Int, b: Int, x: Int, y: Int, n: Int) {
   require x >= 0, y >= 0, n >= 0
   claim blend(a.power(n), b.power(n), x, y) == blend(a, b, x, y).power(n)
 
@@ -107,7 +108,7 @@ pub proof fn blend_of_powers(a: Int, b: Int, x: Int, y: Int, n: Int) {
   power_of_product(a.power(x), b.power(y), n)
 }
 
-pub proof fn powers_commute(base: Int, m: Int, n: Int) {
+proof fn powers_commute(base: Int, m: Int, n: Int) {
   require m >= 0, n >= 0
   claim base.power(m).power(n) == base.power(n).power(m)
 
@@ -115,9 +116,122 @@ pub proof fn powers_commute(base: Int, m: Int, n: Int) {
   power_of_power(base, n, m)
 }
 
-pub proof fn cancel(a: Int, b: Int, factor: Int) {
+proof fn cancel(a: Int, b: Int, factor: Int) {
   require factor >= 1, a * factor <= b * factor
   claim a <= b
 
   scaling_keeps_order(a, b, factor)
+}
+
+// The blend of a and b is below the whole's own by `slack` factors of (x + y)^(x + y) / (x^x y^y).
+// Disjoint parts have a slack of 1, and slack adds up when numbers are multiplied.
+pub spec fn has_slack(a: Int, b: Int, whole: Int, x: Int, y: Int, slack: Int) -> Bool {
+  opaque
+  a >= 0
+    and b >= 0
+    and whole >= 0
+    and slack >= 0
+    and blend(a, b, x, y) * (x + y).power(x + y).power(slack)
+      <= blend(x, y, x, y).power(slack) * whole.power(x + y)
+}
+
+pub proof fn slack_of_parts(a: Int, b: Int, whole: Int, x: Int, y: Int, slack: Int) {
+  require 0 <= a <= whole, 0 <= b <= whole, x >= 1, y >= 1
+  require slack == 0 or (slack == 1 and a + b <= whole)
+  claim has_slack(a, b, whole, x, y, slack)
+
+  if slack == 0 {
+    blend_of_any_parts(a, b, whole, x, y)
+  } else {
+    blend_of_disjoint_parts(a, b, whole, x, y)
+  }
+}
+
+pub proof fn slack_of_powers(a: Int, b: Int, whole: Int, x: Int, y: Int, slack: Int, n: Int) {
+  require has_slack(a, b, whole, x, y, slack), x >= 1, y >= 1, n >= 0
+  claim has_slack(a.power(n), b.power(n), whole.power(n), x, y, slack * n)
+
+  outer = (x + y).power(x + y)
+  inner = blend(x, y, x, y)
+  blend_grows(a, b, a, b, x, y)
+  power_grows_with_base(0, a, n)
+  power_grows_with_base(0, b, n)
+  power_grows_with_base(0, whole, n)
+  power_grows_with_base(
+    blend(a, b, x, y) * outer.power(slack),
+    inner.power(slack) * whole.power(x + y),
+    n,
+  )
+  power_of_product(blend(a, b, x, y), outer.power(slack), n)
+  power_of_product(inner.power(slack), whole.power(x + y), n)
+  power_of_power(outer, slack, n)
+  power_of_power(inner, slack, n)
+  powers_commute(whole, x + y, n)
+  blend_of_powers(a, b, x, y, n)
+}
+
+pub proof fn slack_of_products(
+  a: Int,
+  b: Int,
+  whole: Int,
+  slack: Int,
+  next_a: Int,
+  next_b: Int,
+  next_whole: Int,
+  next_slack: Int,
+  x: Int,
+  y: Int,
+) {
+  require has_slack(a, b, whole, x, y, slack),
+    has_slack(next_a, next_b, next_whole, x, y, next_slack)
+  require x >= 1, y >= 1
+  claim has_slack(a * next_a, b * next_b, whole * next_whole, x, y, slack + next_slack)
+
+  outer = (x + y).power(x + y)
+  inner = blend(x, y, x, y)
+  blend_grows(a, b, a, b, x, y)
+  blend_grows(next_a, next_b, next_a, next_b, x, y)
+  product_grows(
+    blend(a, b, x, y) * outer.power(slack),
+    blend(next_a, next_b, x, y) * outer.power(next_slack),
+    inner.power(slack) * whole.power(x + y),
+    inner.power(next_slack) * next_whole.power(x + y),
+  )
+  power_of_product(a, next_a, x)
+  power_of_product(b, next_b, y)
+  power_of_product(whole, next_whole, x + y)
+  power_of_sum(outer, slack, next_slack)
+  power_of_sum(inner, slack, next_slack)
+}
+
+// A form of Hölder's inequality: with enough slack, the roots of a and b add up to at most the
+// root of the whole.
+pub proof fn sum_is_within_whole(
+  a: Int,
+  b: Int,
+  whole: Int,
+  x: Int,
+  y: Int,
+  degree: Int,
+  slack: Int,
+) {
+  require has_slack(a, b, whole, x, y, slack), x >= 1, y >= 1, 1 <= degree <= slack
+  require x.power(degree) <= a, y.power(degree) <= b
+  claim (x + y).power(degree) <= whole
+
+  outer = (x + y).power(x + y)
+  inner = blend(x, y, x, y)
+  spare = slack - degree
+  blend_of_any_parts(x, y, x + y, x, y)
+  blend_grows(x.power(degree), y.power(degree), a, b, x, y)
+  blend_of_powers(x, y, x, y, degree)
+  power_of_sum(outer, degree, spare)
+  power_of_sum(inner, degree, spare)
+  power_grows_with_base(inner, outer, spare)
+  prove inner >= 1
+  product_grows(inner.power(degree), inner.power(spare), blend(a, b, x, y), outer.power(spare))
+  mul_monotonic(inner.power(slack), blend(a, b, x, y) * outer.power(spare), outer.power(degree))
+  cancel(outer.power(degree), whole.power(x + y), inner.power(slack))
+  powers_commute(x + y, x + y, degree)
+  root.power_keeps_order(whole, (x + y).power(degree), x + y)
 }

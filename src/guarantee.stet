@@ -1,0 +1,80 @@
+// The theorem that the command rests on: no data can exceed a ceiling. It's the bound of Atserias,
+// Grohe and Marx, with keys. Nothing here runs. This file says what the theorem means, and
+// proofs/counting.stet says why it's true.
+part proofs/counting
+
+import ./ceiling { Ceiling, Cover, Lookup, Weight, is_chain, is_cover, is_known, sizes }
+import ./ceiling { weight_on, weighted_product }
+import ./join { ColumnId, Table, TableId }
+import ./proofs/inequalities
+import ./root
+
+// A row has a value at the position of each of its table's columns. Its other items don't matter.
+pub spec data Row { values: List<Int> }
+
+// The rows of each table.
+pub spec data Database { tables: List<List<Row>> }
+
+// A row of a join's result, and the position of the row that it takes from each table.
+pub spec data Joined { row: Row, sources: List<Int> }
+
+pub spec fn agree(a: Row, b: Row, columns: [ColumnId]) -> Bool {
+  every column in columns { a.values.get(column) == b.values.get(column) }
+}
+
+// No table has more rows than its size, or two rows that agree on one of its keys.
+pub spec fn respects(database: Database, tables: [Table]) -> Bool {
+  database.tables.size == tables.size and every id, rows in database.tables {
+    rows.size <= tables[id].rows and every key in tables[id].keys {
+      every i, a in rows {
+        every j, b in rows { i == j or not agree(a, b, key) }
+      }
+    }
+  }
+}
+
+// The row takes one row from each table, and matches it in all of that table's columns.
+pub spec fn is_in_join(joined: Joined, database: Database, tables: [Table]) -> Bool {
+  joined.sources.size == tables.size
+    and database.tables.size == tables.size
+    and every id, source in joined.sources {
+      0 <= source < database.tables[id].size
+        and agree(joined.row, database.tables[id][source], tables[id].columns)
+    }
+}
+
+// Each row is in the join, and no combination of the tables' rows is listed twice.
+pub spec fn is_result(rows: [Joined], database: Database, tables: [Table]) -> Bool {
+  rows.all_distinct(joined => joined.sources)
+    and every joined in rows { is_in_join(joined, database, tables) }
+}
+
+pub proof fn no_data_exceeds_a_ceiling(bound: Ceiling, database: Database, rows: [Joined]) {
+  require respects(database, bound.tables), is_result(rows, database, bound.tables)
+  claim rows.size <= bound.value.floor.value()
+
+  count_is_bounded(bound.tables, bound.cover, database, rows)
+  product_grows_with_bases(
+    usage(database, rows),
+    sizes(bound.tables),
+    bound.cover.weights,
+    bound.tables.size,
+  )
+  power_grows_with_base(
+    min(bound.value.floor.value() + 1, rows.size),
+    rows.size,
+    bound.value.degree,
+  )
+}
+
+// The theorem's conditions can be met: here two orders join the same customer.
+pub proof fn conditions_are_satisfiable(orders: Table, customers: Table) {
+  require orders.rows == 2, orders.columns == [0, 1], orders.keys == [[0]]
+  require customers.rows == 1, customers.columns == [1], customers.keys == [[1]]
+
+  spec first = Row { values: [1, 7] }
+  spec second = Row { values: [2, 7] }
+  spec database = Database { tables: [[first, second], [Row { values: [0, 7] }]] }
+  spec rows = [Joined { row: first, sources: [0, 0] }, Joined { row: second, sources: [1, 0] }]
+  claim respects(database, [orders, customers]) and is_result(rows, database, [orders, customers])
+}
