@@ -1,0 +1,122 @@
+// Finds the weights that cover some columns with the lowest product of sizes.
+//
+// In logarithms that's a linear program. This runs the simplex method on its dual, which gives the
+// columns as much as it can, while each table's columns share at most the logarithm of its size.
+// The logarithms are never worked out. Each is a sum of whole multiples of the tables' logarithms,
+// so two are compared by raising the sizes to those multiples.
+import big { Nat }
+import ./join { RowCount }
+import ./root { Degree }
+
+// Fractions in lowest terms, one for each table.
+pub data Fractions { numerators: List<Size>, denominator: Degree }
+
+// A number in the tableau outgrew 32 bits. As an exponent, it would make gigabytes of digits.
+pub type ExponentTooLarge {}
+
+type Entry = i32
+
+// Every entry is a numerator over `scale`. A row has an entry for each column of the join, and then
+// one for each table. The tables' entries are also the multiples in the row's right-hand side.
+type Tableau {
+  rows: List<List<Entry>>,  // one for each table
+  objective: List<Entry>,
+  basis: List<Size>,
+  scale: Entry,
+  column_count: Size,
+}
+
+// `holders[column][table]` says whether the table's weight counts toward the column. No size may be
+// 0, and each column needs a holder.
+pub fn cheapest_weights(sizes: [RowCount], holders: [List<Bool>]) -> Fractions {
+  require not sizes.has(0)
+  require holders.all(column => column.size == sizes.size and column.has(true))
+
+  // Always choosing the first candidate is Bland's rule, which keeps ties from making a cycle.
+  var tableau = Tableau(sizes.size, holders)
+  while tableau.objective.find_where(entry => entry < 0) is some(entering) {
+    tableau.pivot(tableau.tightest_row(sizes, entering), entering)
+  }
+
+  weights = tableau.objective[holders.size..]
+  var divisor = Int(tableau.scale)
+  for weight in weights { divisor = divisor.gcd(weight) }
+  Fractions {
+    numerators: weights.map(weight => weight / divisor),
+    denominator: tableau.scale / divisor,
+  }
+}
+
+fn Tableau.new(table_count: Size, holders: [List<Bool>]) -> Tableau {
+  width = holders.size + table_count
+  rows = List.filled_by(table_count, id => List.filled_by(width, at => {
+    Entry(if at < holders.size { holders[at][id] } else { at - holders.size == id })
+  }))
+
+  Tableau {
+    rows,
+    objective: List.filled_by(width, at => Entry(if at < holders.size { -1 } else { 0 })),
+    basis: List.filled_by(table_count, id => holders.size + id),
+    scale: 1,
+    column_count: holders.size,
+  }
+}
+
+// The row with the least ratio of its right-hand side to its entry for the entering variable.
+fn Tableau.tightest_row(self, sizes: [RowCount], entering: Size) -> Size {
+  var tightest: Size? = none
+  for at, row in @rows {
+    if row[entering] <= 0 { continue }
+    if tightest is some(rival_at) {
+      rival = @rows[rival_at]
+      exponents = List.filled_by(sizes.size, id => {
+        cross_product(row, rival, @column_count + id, entering)
+      })
+
+      order = compare_with_one(sizes, exponents)
+      if order > 0 or (order == 0 and @basis[at] > @basis[rival_at]) { continue }
+    }
+
+    tightest = at
+  }
+
+  tightest else panic("every column has a holder, so the dual is bounded")
+}
+
+fn cross_product(row: [Entry], other: [Entry], at: Size, pivot_at: Size) -> Int {
+  Int(row[at]) * other[pivot_at] - Int(other[at]) * row[pivot_at]
+}
+
+fn Tableau.pivot(edit self, leaving: Size, entering: Size) {
+  pivot_row = copy @rows[leaving]
+  for at, edit row in @rows {
+    if at != leaving { eliminate(edit row, pivot_row, entering, @scale) }
+  }
+
+  eliminate(edit @objective, pivot_row, entering, @scale)
+  @scale = pivot_row[entering]
+  @basis[leaving] = entering
+}
+
+// The division is exact, since each result is a determinant of the first tableau (Bareiss).
+fn eliminate(edit row: [Entry], pivot_row: [Entry], entering: Size, scale: Entry) {
+  factor = Int(row[entering])
+  pivot = Int(pivot_row[entering])
+  if factor == 0 and pivot == scale { return }
+  for at, edit entry in row {
+    entry = Entry.of((entry * pivot - pivot_row[at] * factor) / scale) else fail ExponentTooLarge {}
+  }
+}
+
+// Returns -1, 0 or 1 as the product of the sizes, each to its exponent, is below, at or above 1.
+fn compare_with_one(sizes: [RowCount], exponents: [Int]) -> Int {
+  var above = Nat.from_u64(1), below = Nat.from_u64(1)
+  for id, exponent in exponents {
+    if exponent == 0 { continue }
+    magnitude = Degree.of(exponent.abs()) else fail ExponentTooLarge {}
+    power = Nat.from_u64(u64(sizes[id])).pow(magnitude)
+    if exponent > 0 { above = above.mul(power) } else { below = below.mul(power) }
+  }
+
+  above.compare(below)
+}

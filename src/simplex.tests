@@ -1,0 +1,57 @@
+// Each column is given as the list of its holders.
+fn solve(sizes: [RowCount], columns: [List<Int>]) -> Text {
+  holders = columns.map(column => List.filled_by(sizes.size, id => column.has(id)))
+  weights = cheapest_weights(sizes, holders)
+  "{weights.numerators} / {weights.denominator}"
+}
+
+const triangle: List<List<Int>> = [[0, 1], [1, 2], [0, 2]]
+
+test "a triangle gets halves until one table outgrows the product of the others" {
+  expect solve([100, 100, 100], triangle) == "[1, 1, 1] / 2"
+  expect solve([100, 100, 9_999], triangle) == "[1, 1, 1] / 2"
+  expect solve([100, 100, 10_001], triangle) == "[1, 1, 0] / 1"
+}
+
+test "a difference of one row in 2^62 decides" {
+  side = 1 << 31
+  expect solve([side, side, side * side - 1], triangle) == "[1, 1, 1] / 2"
+  expect solve([side, side, side * side + 1], triangle) == "[1, 1, 0] / 1"
+}
+
+test "four tables that each lack one of four columns get thirds" {
+  expect solve([8, 8, 8, 8], [[1, 2, 3], [0, 2, 3], [0, 1, 3], [0, 1, 2]]) == "[1, 1, 1, 1] / 3"
+}
+
+test "an entry that outgrows 32 bits is a failure, and not a panic" {
+  var row: List<Entry> = [-100_000, 0]
+  expect eliminate(edit row, [1, 100_000], 0, 1) fails ExponentTooLarge {}
+}
+
+type SmallSize = Int where 1 <= it <= 12
+type HolderBits = Int where 1 <= it <= 15
+
+// A corner of the program for four tables has a denominator of at most 3, so sixths include them
+// all.
+test "no weights in sixths are cheaper" (sizes: [SmallSize; 4], columns: [HolderBits; 5]) {
+  holders = columns.map(bits => List.filled_by(4, id => ((bits >> id) & 1) == 1))
+  found = cheapest_weights(sizes.map(size => RowCount(size)), holders)
+  expect 6 % found.denominator == 0
+  sixths = found.numerators.map(numerator => numerator * 6 / found.denominator)
+  expect covers(holders, sixths)
+
+  for code in 0..7 * 7 * 7 * 7 {
+    other = [code % 7, code / 7 % 7, code / 49 % 7, code / 343]
+    if covers(holders, other) { expect product(sizes, sixths) <= product(sizes, other) }
+  }
+}
+
+fn covers(holders: [List<Bool>], sixths: [Int]) -> Bool {
+  holders.all(column => [0, 1, 2, 3].sum(id => if column[id] { sixths[id] } else { 0 }) >= 6)
+}
+
+fn product(sizes: [SmallSize], exponents: [Int]) -> i128 {
+  var result: i128 = 1
+  for id, size in sizes { result *= size.pow(exponents[id]) }
+  result
+}
