@@ -1,0 +1,93 @@
+import random
+import ./samples { random_description, tables_in }
+
+fn ceiling_of(text: Str) -> Text { lowest_ceiling(tables_in(text)).value.floor.decimal() }
+
+test "a triangle's ceiling is the size to the power 3/2, unless rows may repeat" {
+  triangle = """
+    table r 100 rows (a, b) distinct
+    table s 100 rows (b, c) distinct
+    table t 100 rows (a, c) distinct
+    """
+  expect ceiling_of(triangle) == "1000"
+  expect ceiling_of(triangle.replace("distinct", "")) == "1000000"
+  expect ceiling_of(triangle.replace("(b, c) distinct", "(b, c) key (b)")) == "100"
+}
+
+test "a lookup by key adds no rows" {
+  expect ceiling_of("table o 900 rows (c) table c 30 rows (c, city) key (c)") == "900"
+}
+
+test "a key of two columns is determined by two small tables together" {
+  expect ceiling_of("""
+    table days 7 rows (day) distinct
+    table shops 10 rows (shop) distinct
+    table sales 1,000,000 rows (day, shop, total) key (day, shop)
+    """)
+    == "70"
+}
+
+test "a triangle may close through a table with two keys" {
+  expect ceiling_of("""
+    table r 100 rows (a, id) distinct
+    table users 1,000,000 rows (id, email) key (id) key (email)
+    table s 100 rows (email, c) distinct
+    table t 100 rows (a, c) distinct
+    """)
+    == "1000"
+}
+
+test "the cheapest of three keys is the one to cover" {
+  (a, b, c) = each((2, 3, 50), (2, 50, 3), (50, 2, 3))
+  expect ceiling_of("""
+    table big 1,000,000 rows (a, b, c) key (a, b) key (b, c) key (a, c)
+    table ra {a} rows (a) distinct
+    table rb {b} rows (b) distinct
+    table rc {c} rows (c) distinct
+    """)
+    == "6"
+}
+
+test "an empty table empties the join" {
+  expect ceiling_of("table r 0 rows (a) table s 5 rows (b)") == "0"
+}
+
+// The model: try all weights in sixths, which for four tables include every corner.
+test "no weights give a lower ceiling" (seed: u32) {
+  var rng = random.new(seed)
+  tables = tables_in(random_description(edit rng, 4))
+  reaches = tables.map(each => determined(tables, Set.of(each.columns)))
+  everything = Set.of(tables.flat_map(each => each.columns))
+
+  var lowest: Nat? = none
+  for code in 0..7 * 7 * 7 * 7 {
+    sixths = [code % 7, code / 7 % 7, code / 49 % 7, code / 343]
+    covered = everything.keys().filter(column => {
+      [0, 1, 2, 3].sum(id => if reaches[id].has(column) { sixths[id] } else { 0 }) >= 6
+    })
+
+    if determined(tables, Set.of(covered)) != everything { continue }
+    var product = Nat.from_u64(1)
+    for id, each in tables {
+      product = product.mul(Nat.from_u64(u64(each.rows)).pow(sixths[id]))
+    }
+
+    if lowest is some(rival) and rival.compare(product) <= 0 { continue }
+    lowest = product
+  }
+
+  found = lowest_ceiling(tables).value
+  expect found.radicand.pow(6 / found.degree) == lowest
+}
+
+fn determined(tables: [Table], take columns: Set<ColumnId>) -> Set<ColumnId> {
+  for _ in tables {
+    for each in tables {
+      if each.keys.any(key => key.all(column => columns.has(column))) {
+        columns.extend(each.columns)
+      }
+    }
+  }
+
+  columns
+}
