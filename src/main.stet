@@ -4,7 +4,9 @@
 import cli
 import io
 import system
+import ./covers
 import ./description
+import ./report
 
 // Proves ceilings on the size of a join, from its tables' sizes and keys.
 data Options {
@@ -28,7 +30,11 @@ fn main() -> u8 {
     return report_error(1, "line {e.line}, column {e.column}: {e.message}")
   }
 
-  output = "The join has {described.join.tables.size.with_noun("table", "tables")}.\n"
+  whole = covers.lowest_ceiling(described.join.tables) catch _ {
+    return report_error(4, "this join needs exponents above 2^31, which are too large to work out")
+  }
+
+  output = report.whole_join(described.join, whole)
   io.with_stdout(add => add(output)) catch e {
     return report_error(3, "the output is incomplete: {e}")
   }

@@ -13,8 +13,9 @@ fn with_tool(scene: fn()) {
 
 test "reads a file or standard input" with scenarios {
   with_tool(() => {
-    expected = CommandResult { stdout: "The join has 3 tables.\n" }
-    expect run_command("triangle") == expected
+    expected = run_command("triangle")
+    expect expected.exit_code == 0 and expected.stderr == ""
+    expect expected.stdout.starts_with("The join has at most 31,622 rows")
     expect run_command("", input: triangle) == expected
     expect run_command("-", input: triangle) == expected
   })

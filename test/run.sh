@@ -20,7 +20,7 @@ expect_text() {
 
 echo 'table r 5 rows (a)' > in
 expect_exit 0 "$PROGRAM" in
-expect_text out '1 table'
+expect_text out 'at most 5 rows'
 
 echo 'table r five rows (a)' > in
 expect_exit 1 "$PROGRAM" in

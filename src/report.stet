@@ -1,0 +1,94 @@
+// Writes the report. Every number and reason in it is read from a checked Ceiling.
+import unicode
+import ./ceiling { Ceiling }
+import ./join { ColumnId, Join, TableId }
+
+// The ceiling on the whole join, and why it holds.
+pub fn whole_join(join: Join, bound: Ceiling) -> Text {
+  var weights: List<List<Text>> = [["Table", "Rows", "Weight"]], powers = List<Text>()
+  for id, each in bound.tables {
+    weight = weight_text(bound, id)
+    weights.push([each.name, each.rows.with_commas(), weight])
+    if weight == "0" { continue }
+    powers.push(each.rows.with_commas() + if weight == "1" { "" } else { "^({weight})" })
+  }
+
+  rounding = if bound.value.degree == 1 { "" } else { ", rounded down" }
+  [
+    "The join has at most {rows_text(bound)}: {powers.join(" × ")}{rounding}.\n",
+    indented_table(weights, [:left, :right]),
+    column_table(join, bound),
+  ].join("\n") + repeats_note(join)
+}
+
+fn rows_text(bound: Ceiling) -> Text {
+  digits = bound.value.floor.decimal()
+  "{digits.with_commas()} {if digits == "1" { "row" } else { "rows" }}"
+}
+
+fn weight_text(bound: Ceiling, id: TableId) -> Text {
+  numerator = bound.cover.weights[id].numerator
+  divisor = numerator.gcd(bound.cover.denominator)
+  denominator = bound.cover.denominator / divisor
+  if denominator == 1 { "{numerator / divisor}" } else { "{numerator / divisor}/{denominator}" }
+}
+
+// Says which tables have each column, and how the weights account for it.
+fn column_table(join: Join, bound: Ceiling) -> Text {
+  var rows: List<List<Text>> = [["Column", "In", "Accounted for"]]
+  for column in 0..join.columns.size {
+    holders =
+      bound.tables.filter_map(each => if each.columns.has(column) { each.name } else { none })
+    if holders.is_empty() { continue }
+    rows.push([column_name(join, column), holders.join(", "), reason_for(join, bound, column)])
+  }
+
+  indented_table(rows, [])
+}
+
+fn reason_for(join: Join, bound: Ceiling, column: ColumnId) -> Text {
+  if bound.cover.covered.has(column) { return "covered: {weights_on(bound, column).join(" + ")}" }
+
+  lookup = bound.cover.lookups.first_where(each => bound.tables[each.table_id].columns.has(column))
+    else panic("a cover looks up every table")
+  found = bound.tables[lookup.table_id]
+  key = found.keys[lookup.key_index].map(each => column_name(join, each))
+  "determined by the key ({key.join(", ")}) of {found.name}"
+}
+
+// The weights that count toward a column. Those of tables that only determine it are shown if the
+// others fall short.
+fn weights_on(bound: Ceiling, column: ColumnId) -> List<Text> {
+  var own = List<Text>(), through_keys = List<Text>(), own_total = 0
+  for id, each in bound.tables {
+    weight = bound.cover.weights[id]
+    if weight.numerator == 0 { continue }
+    if each.columns.has(column) {
+      own.push("{each.name} {weight_text(bound, id)}")
+      own_total += weight.numerator
+    } else if ceiling.is_known(bound.tables, each.columns, weight.lookups, column) {
+      through_keys.push("{each.name} {weight_text(bound, id)} (through keys)")
+    }
+  }
+
+  if own_total >= bound.cover.denominator { own } else { own + through_keys }
+}
+
+fn column_name(join: Join, column: ColumnId) -> Text {
+  match join.columns[column] {
+    :named(name) => name
+    :row_number => "(row number)"
+  }
+}
+
+fn repeats_note(join: Join) -> Text {
+  keyless =
+    join.tables.filter(each => each.columns.any(column => join.columns[column] is :row_number))
+  if keyless.is_empty() { return "" }
+  names = keyless.map(each => each.name).join(", ")
+  "\n  With no key, rows may repeat in {names}. A `key` or `distinct` may lower the ceilings.\n"
+}
+
+fn indented_table(rows: [List<Text>], alignments: [unicode.Align]) -> Text {
+  unicode.format_table(rows, alignments).lines().map(line => "  {line}\n").join("")
+}

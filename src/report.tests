@@ -1,0 +1,57 @@
+import ./covers
+import ./description
+
+fn report_on(text: Str) -> Text {
+  join = description.parse(text).join
+  whole_join(join, covers.lowest_ceiling(join.tables))
+}
+
+test "shows the weights, and how they cover each column" {
+  expect report_on("""
+    table r 1,000 rows (a, b) distinct
+    table s 1,000 rows (b, c) distinct
+    table t 1,000 rows (a, c) distinct
+    """)
+    == """
+      The join has at most 31,622 rows: 1,000^(1/2) × 1,000^(1/2) × 1,000^(1/2), rounded down.
+
+        Table   Rows  Weight
+        r      1,000  1/2
+        s      1,000  1/2
+        t      1,000  1/2
+
+        Column  In    Accounted for
+        a       r, t  covered: r 1/2 + t 1/2
+        b       r, s  covered: r 1/2 + s 1/2
+        c       s, t  covered: s 1/2 + t 1/2
+
+      """
+}
+
+test "names the key that determines a column, and the tables that may repeat rows" {
+  expect report_on("table sales 1 row (shop) table shops 30 rows (shop, city) key (shop)") == """
+    The join has at most 1 row: 1.
+
+      Table  Rows  Weight
+      sales     1  1
+      shops    30  0
+
+      Column        In            Accounted for
+      shop          sales, shops  covered: sales 1
+      (row number)  sales         covered: sales 1
+      city          shops         determined by the key (shop) of shops
+
+      With no key, rows may repeat in sales. A `key` or `distinct` may lower the ceilings.
+
+    """
+}
+
+test "marks a weight that reaches a column through keys" {
+  expect report_on("""
+    table r 100 rows (a, id) distinct
+    table users 1,000,000 rows (id, email) key (id) key (email)
+    table s 100 rows (email, c) distinct
+    table t 100 rows (a, c) distinct
+    """)
+    .contains("covered: r 1/2 + s 1/2 (through keys)\n")
+}
