@@ -1,0 +1,103 @@
+// Join orders. An order starts with two tables, and each later step joins one more to the result.
+import ./ceiling { Ceiling }
+import ./covers
+import ./join { ColumnId, Table, TableId }
+import ./root { Root }
+
+// The ceiling on the join of some of the tables, which doesn't depend on their order.
+pub fn ceiling_after(tables: [Table], joined: [TableId]) -> Ceiling {
+  covers.lowest_ceiling(joined.sorted().map(id => tables[id]))
+}
+
+// The start of an order.
+type Prefix {
+  order: List<TableId>,
+  peak: Root,  // No order that starts this way has a lower largest ceiling.
+  last_ceiling: Root,
+  ends_in_cross_product: Bool,
+}
+
+// Returns an order whose largest ceiling is the lowest of any. This is Dijkstra's search over sets
+// of tables, where a path costs as much as its worst step.
+pub fn recommend(tables: [Table], whole: Root) -> List<TableId> {
+  all_ids = List.filled_by(tables.size, id => TableId(id))
+  if tables.size <= 2 { return all_ids }
+
+  var frontier = Heap<Prefix>(), seen = Set<List<TableId>>()
+  least_peak = unavoidable_peak(tables, all_ids, whole)
+  for second in all_ids {
+    for first in 0..second {
+      frontier.push(extended(tables, [first], second, least_peak), is_more_promising)
+    }
+  }
+
+  while frontier.pop(is_more_promising) is some(prefix) {
+    if prefix.order.size == tables.size { return prefix.order }
+    for next in worth_joining(tables, all_ids, prefix.order) {
+      // Peaks only rise, so the first way that's found to a set of tables is as good as any.
+      if not seen.add((prefix.order + [next]).sorted()) { continue }
+      frontier.push(extended(tables, prefix.order, next, prefix.peak), is_more_promising)
+    }
+  }
+
+  panic("every prefix can be completed")
+}
+
+// Every order ends with all the tables but one, and then all of them. Starting from the ceilings of
+// those steps spares the search from telling apart the orders that stay below them.
+fn unavoidable_peak(tables: [Table], all_ids: [TableId], whole: Root) -> Root {
+  var lowest: Root? = none
+  for last in all_ids {
+    value = ceiling_after(tables, all_ids.filter(id => id != last)).value
+    if lowest is some(rival) and rival.compare(value) <= 0 { continue }
+    lowest = value
+  }
+
+  higher(whole, lowest else panic("there are tables"))
+}
+
+fn extended(tables: [Table], order: [TableId], next: TableId, peak: Root) -> Prefix {
+  longer = order + [next]
+  value = ceiling_after(tables, longer).value
+  Prefix {
+    order: longer,
+    peak: higher(peak, value),
+    last_ceiling: value,
+    ends_in_cross_product: is_cross_product(tables, order, next),
+  }
+}
+
+// A table whose key is among the columns so far raises no ceiling, now or at any later step. So if
+// there's such a table, nothing is lost by joining it next, and trying no others.
+fn worth_joining(tables: [Table], all_ids: [TableId], order: [TableId]) -> List<TableId> {
+  remaining = all_ids.filter(id => not order.has(id))
+  lookups = remaining.filter(id => {
+    tables[id].keys.any(key => key.all(column => has_column(tables, order, column)))
+  })
+
+  if lookups.min_by(id => tables[id].rows) is some(smallest) { [smallest] } else { remaining }
+}
+
+// Only the peak decides which order wins. The rest breaks ties: finish what's been started, avoid a
+// cross product, keep the next result small, and follow the description.
+fn is_more_promising(a: Prefix, b: Prefix) -> Bool {
+  by_peak = a.peak.compare(b.peak)
+  if by_peak != 0 { return by_peak < 0 }
+  if a.order.size != b.order.size { return a.order.size > b.order.size }
+  if a.ends_in_cross_product != b.ends_in_cross_product { return b.ends_in_cross_product }
+  by_ceiling = a.last_ceiling.compare(b.last_ceiling)
+  if by_ceiling != 0 { by_ceiling < 0 } else { a.order < b.order }
+}
+
+// Whether `next` shares no column with the tables that are joined already.
+pub fn is_cross_product(tables: [Table], joined: [TableId], next: TableId) -> Bool {
+  not tables[next].columns.any(column => has_column(tables, joined, column))
+}
+
+fn has_column(tables: [Table], joined: [TableId], column: ColumnId) -> Bool {
+  joined.any(id => tables[id].columns.has(column))
+}
+
+fn higher(a: Root, b: Root) -> Root {
+  if a.compare(b) >= 0 { a } else { b }
+}

@@ -1,0 +1,56 @@
+import random
+import ./samples { random_description, tables_in }
+
+fn recommended(tables: [Table]) -> List<TableId> {
+  recommend(tables, covers.lowest_ceiling(tables).value)
+}
+
+test "a lopsided triangle starts with its two small tables" {
+  expect recommended(tables_in("""
+    table r 1,000 rows (a, b) distinct
+    table s 50 rows (b, c) distinct
+    table t 50 rows (a, c) distinct
+    """))
+    == [1, 2, 0]
+}
+
+test "a cross product is recommended only where it pays" {
+  sales = """
+    table days 7 rows (day) key (day)
+    table shops 10 rows (shop) key (shop)
+    table sales 1,000 rows (day, shop, till)
+    """
+  expect recommended(tables_in(sales + " key (day, shop)")) == [0, 1, 2]
+  expect recommended(tables_in(sales + " distinct")) == [0, 2, 1]
+}
+
+test "one table or two have only one order" {
+  expect recommended(tables_in("table r 5 rows (a)")) == [0]
+  expect recommended(tables_in("table r 5 rows (a) table s 5 rows (a)")) == [0, 1]
+}
+
+test "no order has a lower largest ceiling" (seed: u32) {
+  var rng = random.new(seed)
+  tables = tables_in(random_description(edit rng, 3 + Int(seed % 4)))
+  order = recommended(tables)
+  expect order.sorted() == List.filled_by(tables.size, id => TableId(id))
+
+  var peak = ceiling_after(tables, order).value
+  for count in 2..order.size {
+    value = ceiling_after(tables, order[..count]).value
+    if value.compare(peak) > 0 { peak = value }
+  }
+
+  expect not can_stay_below(tables, [], peak)
+}
+
+// The model: try every way to complete an order.
+fn can_stay_below(tables: [Table], order: [TableId], limit: Root) -> Bool {
+  if order.size >= 2 and ceiling_after(tables, order).value.compare(limit) >= 0 { return false }
+  if order.size == tables.size { return true }
+  for next in 0..tables.size {
+    if not order.has(next) and can_stay_below(tables, order + [next], limit) { return true }
+  }
+
+  false
+}
