@@ -1,16 +1,17 @@
-// joinbound [FILE]
+// joinbound [--explain] [FILE]
 //
 // Reads the description of a join, and prints a report on how big it can get.
 import cli
 import io
 import system
-import ./covers
+import ./analysis
 import ./description
 import ./report
 
 // Proves ceilings on the size of a join, from its tables' sizes and keys.
 data Options {
   file: cli.FileOrDash?,  // the description, or standard input if it's left out
+  explain: Bool,          // show how each step's weights account for its columns
 }
 
 Options is cli.Cli { file as "FILE" }
@@ -30,11 +31,11 @@ fn main() -> u8 {
     return report_error(1, "line {e.line}, column {e.column}: {e.message}")
   }
 
-  whole = covers.lowest_ceiling(described.join.tables) catch _ {
+  found = analysis.analyze(described) catch _ {
     return report_error(4, "this join needs exponents above 2^31, which are too large to work out")
   }
 
-  output = report.whole_join(described.join, whole)
+  output = report.render(found, options.explain)
   io.with_stdout(add => add(output)) catch e {
     return report_error(3, "the output is incomplete: {e}")
   }

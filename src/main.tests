@@ -21,6 +21,20 @@ test "reads a file or standard input" with scenarios {
   })
 }
 
+test "--explain accounts for the columns of an intermediate step" with scenarios {
+  with_tool(() => {
+    expect not run_command("triangle").stdout.contains("After")
+    expect run_command("--explain triangle").stdout.contains("""
+        After r + s:
+        Column  In    Accounted for
+        a       r     covered: r 1
+        b       r, s  covered: r 1 + s 1
+        c       s     covered: s 1
+
+      """)
+  })
+}
+
 test "a mistake gets an error and no report" with scenarios {
   with_tool(() => {
     expect run_command("", input: triangle + "\norder r, s") == CommandResult {

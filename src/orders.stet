@@ -35,7 +35,7 @@ pub fn recommend(tables: [Table], whole: Root) -> List<TableId> {
     if prefix.order.size == tables.size { return prefix.order }
     for next in worth_joining(tables, all_ids, prefix.order) {
       // Peaks only rise, so the first way that's found to a set of tables is as good as any.
-      if not seen.add((prefix.order + [next]).sorted()) { continue }
+      if not seen.add(((copy prefix.order) + [next]).sorted()) { continue }
       frontier.push(extended(tables, prefix.order, next, prefix.peak), is_more_promising)
     }
   }

@@ -1,10 +1,25 @@
 // Writes the report. Every number and reason in it is read from a checked Ceiling.
 import unicode
+import ./analysis { Analysis, Plan, Step }
 import ./ceiling { Ceiling }
 import ./join { ColumnId, Join, TableId }
+import ./orders
+
+// With `explains`, it accounts for the columns of every step, and not only of the whole join.
+pub fn render(found: Analysis, explains: Bool) -> Text {
+  var sections: List<Text> = [whole_join(found.join, found.whole)]
+  if found.join.tables.size >= 2 {
+    sections.push(plan_section(found, "Recommended order", found.recommended, explains))
+    for plan in found.asked {
+      sections.push(plan_section(found, "Your order", plan, explains))
+    }
+  }
+
+  sections.join("\n")
+}
 
 // The ceiling on the whole join, and why it holds.
-pub fn whole_join(join: Join, bound: Ceiling) -> Text {
+fn whole_join(join: Join, bound: Ceiling) -> Text {
   var weights: List<List<Text>> = [["Table", "Rows", "Weight"]], powers = List<Text>()
   for id, each in bound.tables {
     weight = weight_text(bound, id)
@@ -21,9 +36,62 @@ pub fn whole_join(join: Join, bound: Ceiling) -> Text {
   ].join("\n") + repeats_note(join)
 }
 
+fn plan_section(found: Analysis, title: Str, plan: Plan, explains: Bool) -> Text {
+  peak = plan.peak().ceiling
+  lowest = found.recommended.peak().ceiling
+  verdict = if peak.value.compare(lowest.value) == 0 {
+    "and no order's is lower"
+  } else {
+    "where the recommended order's is {count_text(lowest)}"
+  }
+
+  "{title}: {names_of(found.join, plan.order).join(", ")}\n"
+    + "Its largest ceiling is {rows_text(peak)}, {verdict}.\n\n"
+    + step_table(found, plan.steps, explains)
+}
+
+fn step_table(found: Analysis, steps: [Step], explains: Bool) -> Text {
+  var rows: List<List<Text>> = [["Step", "Ceiling", "Weights"]]
+  for step in steps {
+    rows.push([step_name(found.join, step), count_text(step.ceiling), weights_text(step.ceiling)])
+  }
+
+  var text = indented_table(rows, [:left, :right])
+  for step in steps {
+    if explains and step.joined.size < found.join.tables.size {
+      text.add("\n  After {names_of(found.join, step.joined).join(" + ")}:\n")
+      text.add(column_table(found.join, step.ceiling))
+    }
+  }
+
+  text
+}
+
+fn step_name(join: Join, step: Step) -> Text {
+  before = step.joined[..step.joined.size - 1]
+  added = step.joined[before.size]
+  start = if before.size == 1 { "{join.tables[before[0]].name} " } else { "" }
+  remark = if orders.is_cross_product(join.tables, before, added) { " (cross product)" } else { "" }
+  "{start}+ {join.tables[added].name}{remark}"
+}
+
+fn names_of(join: Join, ids: [TableId]) -> List<Text> { ids.map(id => join.tables[id].name) }
+
+// Lists the weights that aren't 0.
+fn weights_text(bound: Ceiling) -> Text {
+  var terms = List<Text>()
+  for id, each in bound.tables {
+    if bound.cover.weights[id].numerator > 0 { terms.push("{each.name} {weight_text(bound, id)}") }
+  }
+
+  terms.join(", ")
+}
+
+fn count_text(bound: Ceiling) -> Text { bound.value.floor.decimal().with_commas() }
+
 fn rows_text(bound: Ceiling) -> Text {
-  digits = bound.value.floor.decimal()
-  "{digits.with_commas()} {if digits == "1" { "row" } else { "rows" }}"
+  count = count_text(bound)
+  if count == "1" { "1 row" } else { "{count} rows" }
 }
 
 fn weight_text(bound: Ceiling, id: TableId) -> Text {

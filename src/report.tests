@@ -55,3 +55,38 @@ test "marks a weight that reaches a column through keys" {
     """)
     .contains("covered: r 1/2 + s 1/2 (through keys)\n")
 }
+
+fn full_report(text: Str) -> Text { render(analysis.analyze(description.parse(text)), false) }
+
+test "shows each step of the recommended order and of hers" {
+  expect full_report("""
+    table r 1,000 rows (a, b) distinct
+    table s 30 rows (b, c) distinct
+    table t 30 rows (a, c) distinct
+    order r, s, t
+    """)
+    .ends_with("""
+      Recommended order: s, t, r
+      Its largest ceiling is 900 rows, and no order's is lower.
+
+        Step   Ceiling  Weights
+        s + t      900  s 1, t 1
+        + r        900  s 1, t 1
+
+      Your order: r, s, t
+      Its largest ceiling is 30,000 rows, where the recommended order's is 900.
+
+        Step   Ceiling  Weights
+        r + s   30,000  r 1, s 1
+        + t        900  s 1, t 1
+
+      """)
+}
+
+test "points out a cross product" {
+  expect full_report("table r 2 rows (a) table s 3 rows (b)").contains("r + s (cross product)")
+}
+
+test "a single table has no order" {
+  expect not full_report("table r 2 rows (a) order r").contains("order")
+}
