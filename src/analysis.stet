@@ -1,4 +1,5 @@
 // Works out everything that the report says about a join.
+import big { Nat }
 import ./ceiling { Ceiling }
 import ./covers
 import ./description { Description }
@@ -16,7 +17,9 @@ pub data Analysis {
   join: Join,
   whole: Ceiling,
   recommended: Plan,
-  asked: List<Plan>,  // for the description's `order` lines
+  asked: List<Plan>,           // for the description's `order` lines
+  as_listed: Plan?,            // if there are none, and it isn't the recommended order
+  risky_openings: List<Step>,  // first steps that could balloon, worst first, but no cross products
 }
 
 pub fn analyze(described: Description) -> Analysis {
@@ -26,7 +29,52 @@ pub fn analyze(described: Description) -> Analysis {
   whole = covers.lowest_ceiling(tables)
   recommended = plan_for(tables, orders.recommend(tables, whole.value))
   asked = described.orders.map(order => plan_for(tables, order))
-  Analysis { join: described.join, whole, recommended, asked }
+  listed = List.filled_by(tables.size, id => TableId(id))
+  Analysis {
+    join: described.join,
+    whole,
+    recommended,
+    asked,
+    as_listed: if asked.is_empty() and listed != recommended.order {
+      plan_for(tables, listed)
+    } else {
+      none
+    },
+    risky_openings: risky_openings(tables, whole),
+  }
+}
+
+// A step could balloon if it may have more rows than any table has, and than the whole join can.
+pub fn could_balloon(step: Ceiling, whole: Ceiling) -> Bool {
+  spec rows = step.value.floor.value()
+  claim result
+    == (rows > whole.value.floor.value() and every each in whole.tables { rows > each.rows })
+
+  step.value.floor.compare(balloon_limit(whole)) > 0
+}
+
+pub fn balloon_limit(whole: Ceiling) -> Nat {
+  claim result.value() >= whole.value.floor.value()
+  claim every each in whole.tables { result.value() >= each.rows }
+  claim result == whole.value.floor or any each in whole.tables { result.value() == each.rows }
+
+  largest = whole.tables.max_by(each => each.rows) else return whole.value.floor
+  rows = Nat.from_u64(u64(largest.rows))
+  if rows.compare(whole.value.floor) > 0 { rows } else { whole.value.floor }
+}
+
+fn risky_openings(tables: [Table], whole: Ceiling) -> List<Step> {
+  var risky = List<Step>()
+  for first in 0..tables.size {
+    for second in first + 1..tables.size {
+      if orders.is_cross_product(tables, [first], second) { continue }
+      step = step_for(tables, [first, second])
+      if could_balloon(step.ceiling, whole) { risky.push(step) }
+    }
+  }
+
+  risky.sort_with((a, b) => a.ceiling.value.compare(b.ceiling.value) > 0)
+  risky
 }
 
 fn plan_for(tables: [Table], order: [TableId]) -> Plan {

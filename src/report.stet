@@ -1,4 +1,5 @@
-// Writes the report. Every number and reason in it is read from a checked Ceiling.
+// Writes the report. Every ceiling, weight and reason in it is read from a checked Ceiling.
+import big { Nat }
 import unicode
 import ./analysis { Analysis, Plan, Step }
 import ./ceiling { Ceiling }
@@ -13,6 +14,15 @@ pub fn render(found: Analysis, explains: Bool) -> Text {
     for plan in found.asked {
       sections.push(plan_section(found, "Your order", plan, explains))
     }
+
+    if found.as_listed is some(plan) {
+      sections.push(plan_section(found, "The order as listed", plan, explains))
+    }
+  }
+
+  if not found.risky_openings.is_empty() {
+    steps = step_table(found, found.risky_openings, explains)
+    sections.push("Any order that starts with one of these could balloon.\n\n{steps}")
   }
 
   sections.join("\n")
@@ -30,7 +40,7 @@ fn whole_join(join: Join, bound: Ceiling) -> Text {
 
   rounding = if bound.value.degree == 1 { "" } else { ", rounded down" }
   [
-    "The join has at most {rows_text(bound)}: {powers.join(" × ")}{rounding}.\n",
+    "The join has at most {rows_text(bound.value.floor)}: {powers.join(" × ")}{rounding}.\n",
     indented_table(weights, [:left, :right]),
     column_table(join, bound),
   ].join("\n") + repeats_note(join)
@@ -46,14 +56,29 @@ fn plan_section(found: Analysis, title: Str, plan: Plan, explains: Bool) -> Text
   }
 
   "{title}: {names_of(found.join, plan.order).join(", ")}\n"
-    + "Its largest ceiling is {rows_text(peak)}, {verdict}.\n\n"
+    + "Its largest ceiling is {rows_text(peak.value.floor)}, {verdict}.\n"
+    + "{balloon_warning(found, peak)}\n"
     + step_table(found, plan.steps, explains)
 }
 
+fn balloon_warning(found: Analysis, peak: Ceiling) -> Text {
+  if not analysis.could_balloon(peak, found.whole) { return "" }
+  is_unavoidable = analysis.could_balloon(found.recommended.peak().ceiling, found.whole)
+  subject = if is_unavoidable { "Like every order, it" } else { "It" }
+  limit = rows_text(analysis.balloon_limit(found.whole))
+  "{subject} could balloon at !, though the tables and the final result stay within {limit}.\n"
+}
+
 fn step_table(found: Analysis, steps: [Step], explains: Bool) -> Text {
-  var rows: List<List<Text>> = [["Step", "Ceiling", "Weights"]]
+  var rows: List<List<Text>> = [["Step", "Ceiling", "", "Weights"]]
   for step in steps {
-    rows.push([step_name(found.join, step), count_text(step.ceiling), weights_text(step.ceiling)])
+    flag = if analysis.could_balloon(step.ceiling, found.whole) { "!" } else { "" }
+    rows.push([
+      step_name(found.join, step),
+      count_text(step.ceiling),
+      flag,
+      weights_text(step.ceiling),
+    ])
   }
 
   var text = indented_table(rows, [:left, :right])
@@ -89,8 +114,8 @@ fn weights_text(bound: Ceiling) -> Text {
 
 fn count_text(bound: Ceiling) -> Text { bound.value.floor.decimal().with_commas() }
 
-fn rows_text(bound: Ceiling) -> Text {
-  count = count_text(bound)
+fn rows_text(rows: Nat) -> Text {
+  count = rows.decimal().with_commas()
   if count == "1" { "1 row" } else { "{count} rows" }
 }
 

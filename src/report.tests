@@ -69,18 +69,54 @@ test "shows each step of the recommended order and of hers" {
       Recommended order: s, t, r
       Its largest ceiling is 900 rows, and no order's is lower.
 
-        Step   Ceiling  Weights
-        s + t      900  s 1, t 1
-        + r        900  s 1, t 1
+        Step   Ceiling    Weights
+        s + t      900    s 1, t 1
+        + r        900    s 1, t 1
 
       Your order: r, s, t
       Its largest ceiling is 30,000 rows, where the recommended order's is 900.
+      It could balloon at !, though the tables and the final result stay within 1,000 rows.
 
-        Step   Ceiling  Weights
-        r + s   30,000  r 1, s 1
-        + t        900  s 1, t 1
+        Step   Ceiling     Weights
+        r + s   30,000  !  r 1, s 1
+        + t        900     s 1, t 1
+
+      Any order that starts with one of these could balloon.
+
+        Step   Ceiling     Weights
+        r + s   30,000  !  r 1, s 1
+        r + t   30,000  !  r 1, t 1
 
       """)
+}
+
+fn triangle(r: Int, s: Int, t: Int) -> Text {
+  """
+    table r {r} rows (a, b) distinct
+    table s {s} rows (b, c) distinct
+    table t {t} rows (a, c) distinct
+    """
+}
+
+test "says when every order could balloon" {
+  expect full_report(triangle(100, 100, 100)).contains("Like every order, it could balloon")
+}
+
+test "a step balloons only above the largest table, and above the whole join" {
+  expect full_report(triangle(900, 30, 30)).contains("s + t      900    s 1, t 1")
+  expect full_report(triangle(899, 30, 30)).contains("s + t      900  !  s 1, t 1")
+  expect not full_report("table r 9 rows (a) table s 9 rows (a) table t 1 row (a)")
+    .contains("balloon")
+}
+
+test "with no order to check, it checks the order of the description, unless that's recommended" {
+  expect full_report(triangle(1_000, 30, 30)).contains("The order as listed: r, s, t\n")
+  expect not full_report(triangle(30, 30, 1_000)).contains("as listed")
+}
+
+test "the worst opening comes first" {
+  expect full_report(triangle(1_000, 20, 30))
+    .ends_with("r + t   30,000  !  r 1, t 1\n  r + s   20,000  !  r 1, s 1\n")
 }
 
 test "points out a cross product" {
