@@ -2,8 +2,8 @@
 //
 // In logarithms that's a linear program. This runs the simplex method on its dual, which gives the
 // columns as much as it can, while each table's columns share at most the logarithm of its size.
-// The logarithms are never worked out. Each is a sum of whole multiples of the tables' logarithms,
-// so two are compared by raising the sizes to those multiples.
+// Each right-hand side is kept exactly, as whole multiples of the tables' logarithms, so two can be
+// compared by raising the sizes to those multiples.
 import big { Nat }
 import ./join { RowCount }
 import ./root { Degree }
@@ -110,11 +110,42 @@ fn eliminate(edit row: [Entry], pivot_row: [Entry], entering: Size, scale: Entry
 
 // Returns -1, 0 or 1 as the product of the sizes, each to its exponent, is below, at or above 1.
 fn compare_with_one(sizes: [RowCount], exponents: [Int]) -> Int {
-  var above = Nat.from_u64(1), below = Nat.from_u64(1)
+  obvious_order(sizes, exponents) else compare_powers(sizes, exponents)
+}
+
+// Powers may have millions of digits, so they're skipped where logarithms leave no doubt. Each term
+// adds an error of under 1e-15 of `magnitude`, and the margin is a million times that.
+fn obvious_order(sizes: [RowCount], exponents: [Int]) -> Int? {
+  var total = 0.0, magnitude = 0.0
   for id, exponent in exponents {
     if exponent == 0 { continue }
-    magnitude = Degree.of(exponent.abs()) else fail ExponentTooLarge {}
-    power = Nat.from_u64(u64(sizes[id])).pow(magnitude)
+    term = F64(exponent) * F64(sizes[id]).ln()
+    total += term
+    magnitude += term.abs()
+  }
+
+  margin = magnitude * F64(sizes.size) * 1e-9
+  if total > margin { 1 } else if total < -margin { -1 } else { none }
+}
+
+fn compare_powers(sizes: [RowCount], exponents: [Int]) -> Int {
+  // Tables of equal size are the usual cause of a tie, and their powers cancel.
+  var by_size = Map<RowCount, Int>()
+  for id, exponent in exponents {
+    if exponent != 0 {
+      edit total = by_size.get_or_insert(sizes[id], 0)
+      total = total.checked_add(exponent) else fail ExponentTooLarge {}
+    }
+  }
+
+  var divisor = 0
+  for _, exponent in by_size { divisor = divisor.gcd(exponent) }
+
+  var above = Nat.from_u64(1), below = Nat.from_u64(1)
+  for size, exponent in by_size {
+    if exponent == 0 { continue }
+    reduced = Degree.of(exponent.abs() / divisor) else fail ExponentTooLarge {}
+    power = Nat.from_u64(u64(size)).pow(reduced)
     if exponent > 0 { above = above.mul(power) } else { below = below.mul(power) }
   }
 

@@ -55,3 +55,22 @@ fn product(sizes: [SmallSize], exponents: [Int]) -> i128 {
   for id, size in sizes { result *= size.pow(exponents[id]) }
   result
 }
+
+type PositiveSize = Int where it >= 1
+
+test "the shortcuts agree with plain powers" (terms: List<(PositiveSize, i8)>) {
+  var above = Nat.from_u64(1), below = Nat.from_u64(1)
+  for (size, exponent) in terms {
+    power = Nat.from_u64(u64(size)).pow(Int(exponent).abs())
+    if exponent > 0 { above = above.mul(power) } else { below = below.mul(power) }
+  }
+
+  sizes = terms.map(term => RowCount(term.0))
+  expect compare_with_one(sizes, terms.map(term => Int(term.1))) == above.compare(below)
+}
+
+test "logarithms never settle a tie or a near one" (a: u32, b: u16) {
+  (x, y) = (Int(a) + 2, Int(b) + 2)
+  offset = each(-1, 0, 1)
+  expect compare_with_one([x * y + offset, x, y], [7, -7, -7]) == offset
+}
