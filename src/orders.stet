@@ -25,6 +25,7 @@ pub fn recommend(tables: [Table], whole: Root) -> List<TableId> {
 
   var frontier = Heap<Prefix>(), seen = Set<List<TableId>>()
   least_peak = unavoidable_peak(tables, all_ids, whole)
+  core = core_of(tables, all_ids)
   for second in all_ids {
     for first in 0..second {
       frontier.push(extended(tables, [first], second, least_peak), is_more_promising)
@@ -33,7 +34,7 @@ pub fn recommend(tables: [Table], whole: Root) -> List<TableId> {
 
   while frontier.pop(is_more_promising) is some(prefix) {
     if prefix.order.size == tables.size { return prefix.order }
-    for next in worth_joining(tables, all_ids, prefix.order) {
+    for next in worth_joining(tables, all_ids, core, prefix.order) {
       // Peaks only rise, so the first way that's found to a set of tables is as good as any.
       if not seen.add(((copy prefix.order) + [next]).sorted()) { continue }
       frontier.push(extended(tables, prefix.order, next, prefix.peak), is_more_promising)
@@ -67,15 +68,43 @@ fn extended(tables: [Table], order: [TableId], next: TableId, peak: Root) -> Pre
   }
 }
 
-// A table whose key is among the columns so far raises no ceiling, now or at any later step. So if
-// there's such a table, nothing is lost by joining it next, and trying no others.
-fn worth_joining(tables: [Table], all_ids: [TableId], order: [TableId]) -> List<TableId> {
+// The tables to try next. The ones that it leaves out can't lead to a lower peak.
+fn worth_joining(
+  tables: [Table],
+  all_ids: [TableId],
+  core: [TableId],
+  order: [TableId],
+) -> List<TableId> {
   remaining = all_ids.filter(id => not order.has(id))
+
+  // A table whose key is among the columns so far raises no ceiling, now or at any later step.
   lookups = remaining.filter(id => {
     tables[id].keys.any(key => key.all(column => has_column(tables, order, column)))
   })
 
-  if lookups.min_by(id => tables[id].rows) is some(smallest) { [smallest] } else { remaining }
+  if lookups.min_by(id => tables[id].rows) is some(smallest) { return [smallest] }
+  if core.all(id => order.has(id)) { return remaining }
+
+  // The others could all wait for the core, but those that share a column may avoid a cross
+  // product.
+  remaining.filter(id => core.has(id) or not is_cross_product(tables, order, id))
+}
+
+// A table can only lower a ceiling if it's empty, or has a column in another table's key. Any other
+// table may as well come last. The core is what's left once those are set aside, one after another.
+fn core_of(tables: [Table], all_ids: [TableId]) -> List<TableId> {
+  var core = copy all_ids
+  while core.find_where(id => not may_lower_a_ceiling(tables, core, id)) is some(at) {
+    _ = core.remove(at)
+  }
+
+  core
+}
+
+fn may_lower_a_ceiling(tables: [Table], among: [TableId], id: TableId) -> Bool {
+  tables[id].rows == 0 or among.any(other => {
+    other != id and tables[other].keys.any(key => key.any(column => tables[id].columns.has(column)))
+  })
 }
 
 // Only the peak decides which order wins. The rest breaks ties: finish what's been started, avoid a

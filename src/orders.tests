@@ -31,7 +31,33 @@ test "one table or two have only one order" {
 
 test "no order has a lower largest ceiling" (seed: u32) {
   var rng = random.new(seed)
-  tables = tables_in(random_description(edit rng, 3 + Int(seed % 4)))
+  expect_lowest_peak(tables_in(random_description(edit rng, 3 + Int(seed % 4))))
+}
+
+test "nor when tables hang off a triangle" (seed: u32) {
+  var rng = random.new(seed)
+  triangle = """
+    table r 30 rows (a, x, y) key (x, y)
+    table s 30 rows (b, y, z) key (y, z)
+    table t 30 rows (c, x, z) key (x, z)
+
+    """
+  expect_lowest_peak(tables_in(triangle + random_description(edit rng, 1 + Int(seed % 3))))
+}
+
+test "forty small lookups don't make the search try their cross products" {
+  keys = List.filled_by(40, at => "k{at}")
+  var text = """
+    table r 1,000,000 rows (x, y, {keys.join(", ")}) key (x, y)
+    table s 1,000,000 rows (y, z) distinct
+    table t 1,000,000 rows (x, z) distinct
+
+    """
+  for key in keys { text.add("table by_{key} 5 rows ({key}) key ({key})\n") }
+  expect recommended(tables_in(text)).size == 43
+}
+
+fn expect_lowest_peak(tables: [Table]) {
   order = recommended(tables)
   expect order.sorted() == List.filled_by(tables.size, id => TableId(id))
 
