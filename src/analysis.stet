@@ -78,12 +78,26 @@ fn risky_openings(tables: [Table], whole: Ceiling) -> List<Step> {
 }
 
 fn plan_for(tables: [Table], order: [TableId]) -> Plan {
+  claim if succeeds {
+    result.order == order and result.steps.size == max(order.size - 1, 0)
+  }
+
+  claim if succeeds {
+    every at, step in result.steps {
+      step.joined == order[..at + 2] and orders.is_about(step.ceiling, tables, step.joined)
+    }
+  }
+
   var steps = List<Step>()
   for count in 2..=order.size { steps.push(step_for(tables, order[..count])) }
   Plan { order: copy order, steps }
 }
 
 fn step_for(tables: [Table], joined: [TableId]) -> Step {
+  claim if succeeds {
+    result.joined == joined and orders.is_about(result.ceiling, tables, joined)
+  }
+
   Step { joined: copy joined, ceiling: orders.ceiling_after(tables, joined) }
 }
 

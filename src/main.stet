@@ -7,6 +7,7 @@ import system
 import ./analysis
 import ./description
 import ./report
+import ./simplex
 
 // Proves ceilings on the size of a join, from its tables' sizes and keys.
 data Options {
@@ -31,7 +32,7 @@ fn main() -> u8 {
     return report_error(1, "line {e.line}, column {e.column}: {e.message}")
   }
 
-  found = analysis.analyze(described) catch _ {
+  found = analysis.analyze(described) catch simplex.ExponentTooLarge(_) {
     return report_error(4, "this join needs exponents above 2^31, which are too large to work out")
   }
 

@@ -6,7 +6,15 @@ import ./root { Root }
 
 // The ceiling on the join of some of the tables, which doesn't depend on their order.
 pub fn ceiling_after(tables: [Table], joined: [TableId]) -> Ceiling {
+  claim if succeeds { is_about(result, tables, joined) }
+
   covers.lowest_ceiling(joined.sorted().map(id => tables[id]))
+}
+
+// The ceiling is for the joined tables, in the order of the description.
+pub spec fn is_about(bound: Ceiling, tables: [Table], joined: [TableId]) -> Bool {
+  bound.tables.size == joined.size
+    and every at, id in joined.sorted() { tables.get(id) == bound.tables[at] }
 }
 
 // The start of an order.
