@@ -11,11 +11,17 @@ import ./simplex { Fractions }
 // All that follows from some columns by way of keys.
 type Closure { known: List<Bool>, lookups: List<Lookup> }
 
+// Key columns that the same tables count toward, so that covering one covers them all. Other
+// columns aren't worth covering, since they determine nothing.
+type Group { columns: List<ColumnId>, holders: List<Bool> }
+
+type GroupId = Size
+
 type Search {
   tables: [Table],
   column_count: Size,
-  key_columns: List<ColumnId>,  // Only these are worth covering, as no others determine anything.
-  reaches: List<Closure>,       // what a row of each table determines
+  groups: List<Group>,
+  reaches: List<Closure>,  // what a row of each table determines
 }
 
 pub fn lowest_ceiling(tables: [Table]) -> Ceiling {
@@ -26,7 +32,7 @@ pub fn lowest_ceiling(tables: [Table]) -> Ceiling {
   if tables.any(each => each.rows == 0) {
     // Any cover that gives the empty table a weight makes the product 0.
     all_ones = Fractions { numerators: List.filled(tables.size, 1), denominator: 1 }
-    best = search.ceiling_for(all_ones, search.key_columns)
+    best = search.ceiling_for(all_ones, List.filled_by(search.groups.size, id => GroupId(id)))
   } else {
     search.branch([], [], edit best)
   }
@@ -35,24 +41,32 @@ pub fn lowest_ceiling(tables: [Table]) -> Ceiling {
 }
 
 fn Search.new(tables: [Table]) -> Search {
-  var column_count: Size = 0, key_columns = List<ColumnId>()
+  var column_count: Size = 0, key_columns = Set<ColumnId>()
   for each in tables {
     for column in each.columns { column_count = max(column_count, column + 1) }
-    for key in each.keys {
-      for column in key { key_columns.push_unique(column) }
-    }
+    for key in each.keys { key_columns.extend(key) }
   }
 
   reaches = tables.map(each => closure_of(tables, column_count, each.columns))
-  Search { tables, column_count, key_columns, reaches }
+  var groups = List<Group>()
+  for column in key_columns {
+    holders = reaches.map(reach => reach.known[column])
+    if groups.find_where(group => group.holders == holders) is some(id) {
+      groups[id].columns.push(column)
+    } else {
+      groups.push(Group { columns: [column], holders })
+    }
+  }
+
+  Search { tables, column_count, groups, reaches }
 }
 
-// Improves `best` with the covers that include `required`. Those that include a column in `tried`
+// Improves `best` with the covers that include `required`. Those that include a group in `tried`
 // have been seen already.
 fn Search.branch(
   self,
-  take required: List<ColumnId>,
-  take tried: List<ColumnId>,
+  take required: List<GroupId>,
+  take tried: List<GroupId>,
   edit best: Ceiling?,
 ) {
   claim if (old best) is none or (old best)?.tables == @tables {
@@ -60,16 +74,16 @@ fn Search.branch(
   }
 
   while @next_choices(required) is some(all_choices) {
-    choices = all_choices.filter(column => not tried.has(column))
+    choices = all_choices.filter(id => not tried.has(id))
     if choices.size == 1 {
       required.push(choices[0])
       continue
     }
 
     if best is some(rival) and @value_of(@cheapest(required)).compare(rival.value) >= 0 { return }
-    for column in choices {
-      @branch((copy required) + [column], copy tried, edit best)
-      tried.push(column)
+    for id in choices {
+      @branch((copy required) + [id], copy tried, edit best)
+      tried.push(id)
     }
 
     return
@@ -80,41 +94,38 @@ fn Search.branch(
   best = found
 }
 
-// Returns some more columns, one of which any cover has to include, or none if `required`
+// Returns some more groups, one of which any cover has to include, or none if `required`
 // determines everything.
-fn Search.next_choices(self, required: [ColumnId]) -> List<ColumnId>? {
-  var short = closure_of(@tables, @column_count, required)
+fn Search.next_choices(self, required: [GroupId]) -> List<GroupId>? {
+  var short = closure_of(@tables, @column_count, @columns_in(required))
   if @is_complete(short) { return none }
 
   // Grow the closure as far as it goes while it still falls short. Every cover goes outside it.
-  var outside = List<ColumnId>()
-  for column in @key_columns {
-    if short.known[column] { continue }
+  var outside = List<GroupId>()
+  for id, group in @groups {
+    if group.columns.all(column => short.known[column]) { continue }
     var grown = short
-    grown.known[column] = true
+    for column in group.columns { grown.known[column] = true }
     grown.follow_keys(@tables)
-    if @is_complete(grown) { outside.push(column) } else { short = grown }
+    if @is_complete(grown) { outside.push(id) } else { short = grown }
   }
 
-  // If covering one column always covers another, it's enough to try the other.
-  var choices = List<ColumnId>()
-  for column in outside {
-    if choices.any(other => @covering_implies(column, other)) { continue }
-    choices.retain(other => not @covering_implies(other, column))
-    choices.push(column)
-  }
+  // If covering one group always covers another, it's enough to try the other.
+  outside.filter(id => not outside.any(other => other != id and @covering_implies(id, other)))
+}
 
-  choices
+fn Search.columns_in(self, ids: [GroupId]) -> List<ColumnId> {
+  ids.flat_map(id => @groups[id].columns)
 }
 
 fn Search.is_complete(self, closure: Closure) -> Bool { closure.lookups.size == @tables.size }
 
-fn Search.covering_implies(self, column: ColumnId, other: ColumnId) -> Bool {
-  @reaches.all(reach => not reach.known[column] or reach.known[other])
+fn Search.covering_implies(self, id: GroupId, other: GroupId) -> Bool {
+  every at, holds in @groups[id].holders { not holds or @groups[other].holders[at] }
 }
 
-fn Search.cheapest(self, required: [ColumnId]) -> Fractions {
-  holders = required.map(column => @reaches.map(reach => reach.known[column]))
+fn Search.cheapest(self, required: [GroupId]) -> Fractions {
+  holders = required.map(id => @groups[id].holders)
   simplex.cheapest_weights(@tables.map(each => each.rows), holders)
 }
 
@@ -127,7 +138,7 @@ fn Search.value_of(self, weights: Fractions) -> Root {
   Root(product, weights.denominator)
 }
 
-fn Search.ceiling_for(self, fractions: Fractions, required: [ColumnId]) -> Ceiling {
+fn Search.ceiling_for(self, fractions: Fractions, required: [GroupId]) -> Ceiling {
   claim result.tables == @tables
 
   // A column that its own tables happen to cover is simplest to explain that way.
@@ -138,13 +149,13 @@ fn Search.ceiling_for(self, fractions: Fractions, required: [ColumnId]) -> Ceili
     weights.push(Weight { numerator, lookups })
   }
 
-  var covered = copy required
+  var covered = Set.of(@columns_in(required))
   for column, total in totals {
-    if total >= fractions.denominator { covered.push_unique(column) }
+    if total >= fractions.denominator { _ = covered.add(column) }
   }
 
-  lookups = closure_of(@tables, @column_count, covered).lookups
-  cover = Cover { denominator: fractions.denominator, weights, covered, lookups }
+  lookups = closure_of(@tables, @column_count, covered.keys()).lookups
+  cover = Cover { denominator: fractions.denominator, weights, covered: covered.keys(), lookups }
   Ceiling.checked(copy @tables, cover) else panic("the search's weights aren't a cover")
 }
 
