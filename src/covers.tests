@@ -52,10 +52,23 @@ test "an empty table empties the join" {
   expect ceiling_of("table r 0 rows (a) table s 5 rows (b)") == "0"
 }
 
-// The model: try all weights in sixths, which for four tables include every corner.
 test "no weights give a lower ceiling" (seed: u32) {
   var rng = random.new(seed)
-  tables = tables_in(random_description(edit rng, 4))
+  expect_lowest(tables_in(random_description(edit rng, 4)))
+}
+
+// Ordinary samples seldom leave the search more than one choice.
+test "nor when a large table has many keys to choose from" (seed: u32) {
+  var rng = random.new(seed)
+  columns: List<Text> = ["a", "b", "c", "d", "e", "f"]
+  var hub = "table hub 1,000,000 rows ({columns.join(", ")})"
+  for _ in 0..5 { hub.add(" key ({rng.sample(columns, 2).join(", ")})") }
+  others = random_description(edit rng, 3).lines().map(line => line.cut(')').0 + ") distinct")
+  expect_lowest(tables_in("{hub} {others.join(" ")}"))
+}
+
+// The model: try all weights in sixths, which for four tables include every corner.
+fn expect_lowest(tables: [Table]) {
   reaches = tables.map(each => determined(tables, Set.of(each.columns)))
   everything = Set.of(tables.flat_map(each => each.columns))
 
