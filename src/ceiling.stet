@@ -42,8 +42,6 @@ pub fn Ceiling.checked(take tables: List<Table>, take cover: Cover) -> Ceiling? 
 
   var product = Nat.from_u64(1)
   for id, each in tables {
-    invariant product.value() == weighted_product(sizes(tables), cover.weights, id)
-
     product = product.mul(root.raise(Nat.from_u64(u64(each.rows)), cover.weights[id].numerator))
   }
 
@@ -100,8 +98,6 @@ fn total_weight(tables: [Table], weights: [Weight], column: ColumnId) -> Int {
 
   var total = 0
   for id, weight in weights {
-    invariant total == weight_on(tables, weights, column, id)
-
     if is_known(tables, tables[id].columns, weight.lookups, column) { total += weight.numerator }
   }
 

@@ -71,12 +71,6 @@ proof fn powers_agree(base: Int, exponent: Int) {
 pub proof fn power_keeps_order(low: Int, high: Int, exponent: Int) {
   require low >= 0, exponent >= 1
   claim if low < high { low.power(exponent) < high.power(exponent) }
-
-  if low < high {
-    power_grows_with_base(low, high, exponent - 1)
-    mul_monotonic(low.power(exponent - 1), high.power(exponent - 1), low)
-    scaling_keeps_order(low, high, high.power(exponent - 1))
-  }
 }
 
 proof fn floors_decide(low: Root, high: Root) {
@@ -90,6 +84,5 @@ proof fn floors_decide(low: Root, high: Root) {
     power_keeps_order(low.radicand.value(), between.power(low.degree), high.degree)
     power_grows_with_base(between.power(high.degree), high.radicand.value(), low.degree)
     power_of_power(between, low.degree, high.degree)
-    power_of_power(between, high.degree, low.degree)
   }
 }

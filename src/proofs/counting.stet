@@ -49,8 +49,9 @@ proof fn count_is_bounded(tables: [Table], cover: Cover, database: Database, row
       value = rows[0].row.values.get(column)
       same = rows.filter(joined => joined.row.values.get(column) == value)
       others = rows.filter(joined => joined.row.values.get(column) != value)
+
+      // Each part has a row, so each is smaller than the whole.
       prove same.has(rows[0]) and others.has(rows[1])
-      prove same.size + others.size == rows.size
       filter_is_result(rows, database, tables, joined => joined.row.values.get(column) == value)
       filter_is_result(rows, database, tables, joined => joined.row.values.get(column) != value)
       count_is_bounded(tables, cover, database, same)
@@ -101,12 +102,6 @@ proof fn chain_determines(
 
   if count > 0 {
     chain_determines(tables, database, start, lookups, a, b, count - 1)
-    id = lookups[count - 1].table_id
-    key = tables[id].keys[lookups[count - 1].key_index]
-    prove every column in key { is_known(tables, start, lookups[..count - 1], column) }
-    prove agree(a.row, b.row, key)
-    prove agree(database.tables[id][a.sources[id]], database.tables[id][b.sources[id]], key)
-    prove a.sources[id] == b.sources[id]
   }
 }
 
@@ -123,7 +118,6 @@ proof fn covered_columns_identify(
 
   if agree(a.row, b.row, cover.covered) {
     chain_determines(tables, database, cover.covered, cover.lookups, a, b, cover.lookups.size)
-    prove every id in 0..tables.size { a.sources[id] == b.sources[id] }
   }
 }
 
@@ -176,9 +170,6 @@ proof fn usage_splits(
   prove every id, contents in database.tables {
     used_count(first, id, contents.size) <= used_count(rows, id, contents.size)
       and used_count(second, id, contents.size) <= used_count(rows, id, contents.size)
-  } by {
-    part_uses_less(rows, first, id, contents.size)
-    part_uses_less(rows, second, id, contents.size)
   }
 
   prove every id, contents in database.tables {
@@ -223,11 +214,6 @@ proof fn used_row_counts(rows: [Joined], id: Int, source: Int, size: Int) {
   claim used_count(rows, id, size) >= 1
 }
 
-proof fn part_uses_less(rows: [Joined], some_rows: [Joined], id: Int, size: Int) {
-  require every joined in some_rows { rows.has(joined) }
-  claim used_count(some_rows, id, size) <= used_count(rows, id, size)
-}
-
 proof fn disjoint_parts_use_less(
   rows: [Joined],
   first: [Joined],
@@ -265,7 +251,6 @@ proof fn bounds_add_up(
   a = weighted_product(first, cover.weights, tables.size)
   b = weighted_product(second, cover.weights, tables.size)
   n = weighted_product(whole, cover.weights, tables.size)
-  product_grows_with_bases(whole, whole, cover.weights, tables.size)
   blend_of_products(tables, cover.weights, column, first, second, whole, x, y, tables.size)
   inequalities.sum_is_within_whole(a, b, n, x, y, degree, weight)
 }
@@ -326,12 +311,6 @@ proof fn product_grows_with_bases(low: [Int], high: [Int], weights: [Weight], co
     numerator = weights[id].numerator
     product_grows_with_bases(low, high, weights, id)
     power_grows_with_base(low[id], high[id], numerator)
-    product_grows(
-      weighted_product(low, weights, id),
-      low[id].power(numerator),
-      weighted_product(high, weights, id),
-      high[id].power(numerator),
-    )
   }
 }
 

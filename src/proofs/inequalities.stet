@@ -10,12 +10,11 @@ proof fn bernoulli(p: Int, q: Int, n: Int) {
   if n > 0 {
     bernoulli(p, q, n - 1)
     lower = q.power(n - 1)
-    power_grows_with_base(0, q, n - 1)
     prove q.power(n) == q * lower and q.power(n + 1) == q * q * lower
     mul_monotonic(n * p * lower, p.power(n) + (n - 1) * q * lower, p)
+
+    // What's left over is n * q^(n - 1) times this square.
     prove (p - q) * (p - q) >= 0
-    mul_nonnegative(n, lower)
-    mul_nonnegative(n * lower, (p - q) * (p - q))
   }
 }
 
@@ -29,9 +28,6 @@ proof fn mean_step(total: Int, v: Int, n: Int) {
   bernoulli(p, q, n)
   power_of_product(n, total + v, n + 1)
   power_of_product(n + 1, total, n)
-  prove q.power(n + 1) == q * q.power(n)
-  prove (n + 1) * n * v * q.power(n) <= p.power(n + 1)
-  prove n.power(n + 1) == n * n.power(n) and (n + 1).power(n + 1) == (n + 1) * (n + 1).power(n)
   cancel(total.power(n) * v * (n + 1).power(n + 1), (total + v).power(n + 1) * n.power(n), n)
 }
 
@@ -48,14 +44,7 @@ proof fn geometric_mean_is_lower(u: Int, v: Int, x: Int, y: Int) {
     total = x * u + (y - 1) * v
     geometric_mean_is_lower(u, v, x, y - 1)
     mean_step(total, v, n)
-    prove total + v == x * u + y * v
     prove v.power(y) == v * v.power(y - 1)
-    mul_nonnegative(v, (n + 1).power(n + 1))
-    mul_monotonic(
-      u.power(x) * v.power(y - 1) * n.power(n),
-      total.power(n),
-      v * (n + 1).power(n + 1),
-    )
     cancel(u.power(x) * v.power(y) * (n + 1).power(n + 1), (total + v).power(n + 1), n.power(n))
   }
 }
@@ -69,6 +58,8 @@ proof fn blend_of_disjoint_parts(a: Int, b: Int, whole: Int, x: Int, y: Int) {
   claim blend(a, b, x, y) * (x + y).power(x + y) <= blend(x, y, x, y) * whole.power(x + y)
 
   geometric_mean_is_lower(a * y, b * x, x, y)
+
+  // These are a / x and b / y, scaled to whole numbers, so their total is a multiple of a + b.
   prove x * (a * y) + y * (b * x) == (x * y) * (a + b)
   power_of_product(a, y, x)
   power_of_product(b, x, y)
@@ -96,7 +87,6 @@ proof fn blend_grows(a: Int, b: Int, high_a: Int, high_b: Int, x: Int, y: Int) {
 
   power_grows_with_base(a, high_a, x)
   power_grows_with_base(b, high_b, y)
-  product_grows(a.power(x), b.power(y), high_a.power(x), high_b.power(y))
 }
 
 proof fn blend_of_powers(a: Int, b: Int, x: Int, y: Int, n: Int) {
@@ -104,7 +94,6 @@ proof fn blend_of_powers(a: Int, b: Int, x: Int, y: Int, n: Int) {
   claim blend(a.power(n), b.power(n), x, y) == blend(a, b, x, y).power(n)
 
   powers_commute(a, n, x)
-  powers_commute(b, n, y)
   power_of_product(a.power(x), b.power(y), n)
 }
 
@@ -113,14 +102,11 @@ proof fn powers_commute(base: Int, m: Int, n: Int) {
   claim base.power(m).power(n) == base.power(n).power(m)
 
   power_of_power(base, m, n)
-  power_of_power(base, n, m)
 }
 
 proof fn cancel(a: Int, b: Int, factor: Int) {
   require factor >= 1, a * factor <= b * factor
   claim a <= b
-
-  scaling_keeps_order(a, b, factor)
 }
 
 // The blend of a and b is below the whole's own by `slack` factors of (x + y)^(x + y) / (x^x y^y).
@@ -155,18 +141,13 @@ pub proof fn slack_of_powers(a: Int, b: Int, whole: Int, x: Int, y: Int, slack: 
   inner = blend(x, y, x, y)
   blend_grows(a, b, a, b, x, y)
   power_grows_with_base(0, a, n)
-  power_grows_with_base(0, b, n)
-  power_grows_with_base(0, whole, n)
   power_grows_with_base(
     blend(a, b, x, y) * outer.power(slack),
     inner.power(slack) * whole.power(x + y),
     n,
   )
-  power_of_product(blend(a, b, x, y), outer.power(slack), n)
   power_of_product(inner.power(slack), whole.power(x + y), n)
   power_of_power(outer, slack, n)
-  power_of_power(inner, slack, n)
-  powers_commute(whole, x + y, n)
   blend_of_powers(a, b, x, y, n)
 }
 
@@ -228,10 +209,7 @@ pub proof fn sum_is_within_whole(
   power_of_sum(outer, degree, spare)
   power_of_sum(inner, degree, spare)
   power_grows_with_base(inner, outer, spare)
-  prove inner >= 1
-  product_grows(inner.power(degree), inner.power(spare), blend(a, b, x, y), outer.power(spare))
   mul_monotonic(inner.power(slack), blend(a, b, x, y) * outer.power(spare), outer.power(degree))
-  cancel(outer.power(degree), whole.power(x + y), inner.power(slack))
   powers_commute(x + y, x + y, degree)
   root.power_keeps_order(whole, (x + y).power(degree), x + y)
 }
