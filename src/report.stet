@@ -39,8 +39,9 @@ fn whole_join(join: Join, bound: Ceiling) -> Text {
   }
 
   rounding = if bound.value.degree == 1 { "" } else { ", rounded down" }
+  formula = if powers == [count_text(bound)] { "" } else { ": {powers.join(" × ")}{rounding}" }
   [
-    "The join has at most {rows_text(bound.value.floor)}: {powers.join(" × ")}{rounding}.\n",
+    "The join has at most {rows_text(bound.value.floor)}{formula}.\n",
     indented_table(weights, [:left, :right]),
     column_table(join, bound),
   ].join("\n") + repeats_note(join)

@@ -30,7 +30,7 @@ test "shows the weights, and how they cover each column" {
 
 test "names the key that determines a column, and the tables that may repeat rows" {
   expect report_on("table sales 1 row (shop) table shops 30 rows (shop, city) key (shop)") == """
-    The join has at most 1 row: 1.
+    The join has at most 1 row.
 
       Table  Rows  Weight
       sales     1  1
