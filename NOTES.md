@@ -17,3 +17,16 @@
 5. No other weights give a lower ceiling.
 6. No order has a lower largest ceiling than the recommended one.
 7. A description with a mistake in it gets an error that names the line, and never a ceiling.
+
+## Other rules that a user would notice
+- An order's largest ceiling includes the final result's, but not the size of its first table.
+- Among orders that tie, the recommendation is chosen a step at a time. It prefers a lookup by key,
+  then a step that isn't a cross product, then the smaller ceiling. So another order may have
+  smaller ceilings at the steps that aren't the largest.
+- The list of first steps that could balloon leaves out cross products.
+- Ballooning is judged by the printed ceilings, which are rounded down.
+- If a step has an empty table, its ceiling is 0, and every weight is shown as 1.
+- Names are made of letters, digits, `_`, `.` and `$`, and their case matters.
+- A size is a whole number up to 2^63 - 1. Commas or underscores have to mark thousands.
+- An `order` line has to name every table once.
+- Line breaks don't matter, except that they end a `#` comment.

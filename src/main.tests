@@ -21,6 +21,21 @@ test "reads a file or standard input" with scenarios {
   })
 }
 
+const follows: [u8] = embed "../examples/follows.join"
+const shops: [u8] = embed "../examples/triangle.join"
+
+test "the README's examples" with scenarios {
+  with_tool(() => {
+    write_file("follows", follows)
+    printed = run_command("follows").stdout
+    expect printed.contains("Recommended order: likes, posts, follows\n")
+    expect printed.contains("follows + likes  10,000,000,000,000  !  follows 1, likes 1\n")
+
+    write_file("shops", shops)
+    expect run_command("shops").stdout.starts_with("The join has at most 94,868,329 rows")
+  })
+}
+
 test "--explain accounts for the columns of an intermediate step" with scenarios {
   with_tool(() => {
     expect not run_command("triangle").stdout.contains("After")
