@@ -82,5 +82,5 @@ doesn't trust the search for weights.
 
 **Time.** Typical joins of 40 tables take under a second, and so does a fact table with 200 lookups.
 But the searches are exact, and exponential at worst. A cycle among 20 tables that was built to
-defeat the search for an order took about half a minute, and 30 tables that each had a random half of
+defeat the search for an order took 21 seconds, and 30 tables that each had a random half of
 30 columns took 11 seconds. A few more tables of either kind take far longer.
