@@ -16,9 +16,10 @@ pub data Description {
 data Name { text: Text, offset: Size }
 
 const size_bytes = ascii_set("0123456789,_")
+const comments = scan.Comments { line: "#" }
 
-pub fn parse(text: Str) -> Description {
-  var scanner = scan.new(text.trim_prefix("\u{feff}"), scan.Comments { line: "#" })
+pub fn parse(input: [u8]) -> Description {
+  var scanner = scan.new(as_text(input.strip_prefix("\u{feff}") else input), comments)
   var join = Join { tables: [], columns: [] }, orders = List<List<Name>>()
   while scanner.skip_to_token() is not none {
     if eat_keyword(edit scanner, "table") {
@@ -35,6 +36,16 @@ pub fn parse(text: Str) -> Description {
   if join.tables.is_empty() { fail scanner.error("expected at least one table") }
   resolved = orders.map(names => resolve_order(scanner, join.tables, names))
   Description { join, orders: resolved }
+}
+
+// Fails at the first byte that isn't UTF-8, even if it's in a comment.
+fn as_text(input: [u8]) -> Str {
+  if input.utf8() is some(text) { return text }
+
+  var valid_size: Size = 0
+  while input.decode_char(valid_size) is some((_, size)) { valid_size += size }
+  valid = input[..valid_size].utf8_lossy()
+  fail scan.new(valid).error_at(valid_size, "this isn't UTF-8 text")
 }
 
 fn read_table(edit scanner: Scanner, edit join: Join) {

@@ -8,8 +8,8 @@ const sample = """
   table visits 80_000 rows (customer_id, day) distinct  # one a day
   """
 
-fn error_in(text: Str) -> Text {
-  _ = parse(text) catch e { return "{e.line}:{e.column}: {e.message}" }
+fn error_in(input: [u8]) -> Text {
+  _ = parse(input) catch e { return "{e.line}:{e.column}: {e.message}" }
   "no error"
 }
 
@@ -68,9 +68,24 @@ test "each mistake is named, with its place" {
   expect error_in(r + "table s 5 rows (b)\norder s") == "3:7: this order leaves out r"
 }
 
+test "the first byte that isn't UTF-8 is named, with its place" {
+  // Latin-1, a stray continuation, a character that's cut off, an overlong one, and a surrogate.
+  malformed: List<List<u8>> = [[0xe9], [0x80], [0xe2, 0x82], [0xc0, 0xaf], [0xed, 0xa0, 0x80]]
+  bad = malformed[each(0..malformed.size)]
+  (before, place) = each(
+    ("", "1:1"),
+    ("\u{feff}table ", "1:7"),
+    ("table r 5 rows (a)\r\n\r\ntable s 5 rows (größe, ", "3:24"),
+    ("table r 5 rows (a)\n# \u{fffd}", "2:4"),
+  )
+
+  expect error_in(concat([before, bad])) == "{place}: this isn't UTF-8 text"
+  expect error_in(concat([before, bad, ")\n", bad])) == "{place}: this isn't UTF-8 text"
+}
+
 test "damaged input doesn't hang or panic" (position: u16, new_byte: u8?) {
   var input = copy sample.bytes
   index = Int(position) % input.size
   if new_byte is some(byte) { input[index] = byte } else { input.truncate(index) }
-  _ = tasks.isolated(limits: tasks.Limits { cpu: :total(1s) }, () => error_in(input.utf8_lossy()))
+  _ = tasks.isolated(limits: tasks.Limits { cpu: :total(1s) }, () => error_in(input))
 }

@@ -27,8 +27,7 @@ fn main() -> u8 {
     return report_error(2, "{e}")
   }
 
-  text = input.utf8() else return report_error(1, "the description isn't UTF-8 text")
-  described = description.parse(text) catch e {
+  described = description.parse(input) catch e {
     return report_error(1, "line {e.line}, column {e.column}: {e.message}")
   }
 

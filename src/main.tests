@@ -57,9 +57,12 @@ test "a mistake gets an error and no report" with scenarios {
       stderr: "joinbound: line 4, column 7: this order leaves out t\n",
     }
 
-    write_file("binary", [u8(0xff)])
-    expect run_command("binary")
-      == CommandResult { exit_code: 1, stderr: "joinbound: the description isn't UTF-8 text\n" }
+    write_file("latin1", concat([triangle, "\n# caf", [u8(0xe9)]]))
+    expect run_command("latin1") == CommandResult {
+      exit_code: 1,
+      stderr: "joinbound: line 4, column 6: this isn't UTF-8 text\n",
+    }
+
     expect run_command("x")
       == CommandResult { exit_code: 2, stderr: "joinbound: \"x\": no such file or folder\n" }
     expect run_command("--nonsense").exit_code == 2
