@@ -29,4 +29,4 @@
 - Names are made of letters, digits, `_`, `.` and `$`, and their case matters.
 - A size is a whole number up to 2^63 - 1. Commas or underscores have to mark thousands.
 - An `order` line has to name every table once.
-- Line breaks don't matter, except that they end a `#` comment.
+- Line breaks don't matter, except that they end a `#` comment. LF, CR LF and CR all count.

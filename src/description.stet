@@ -19,7 +19,9 @@ const size_bytes = ascii_set("0123456789,_")
 const comments = scan.Comments { line: "#" }
 
 pub fn parse(input: [u8]) -> Description {
-  var scanner = scan.new(as_text(input.strip_prefix("\u{feff}") else input), comments)
+  // The scanner only knows LF, so a comment that ends with a lone CR would hide the next lines.
+  lines = (input.strip_prefix("\u{feff}") else input).replace("\r\n", "\n").replace("\r", "\n")
+  var scanner = scan.new(as_text(lines), comments)
   var join = Join { tables: [], columns: [] }, orders = List<List<Name>>()
   while scanner.skip_to_token() is not none {
     if eat_keyword(edit scanner, "table") {

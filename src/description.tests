@@ -39,6 +39,16 @@ test "names may be keywords or use any letters, and their case matters" {
   expect join.tables[0].keys == [[0], [1]]
 }
 
+test "a line may end with LF, CR LF or CR" {
+  line_end = each("\n", "\r\n", "\r")
+  expect parse(sample.replace("\n", line_end)) == parse(sample)
+
+  // The second table was once read as part of the comment, which made the ceiling 5 and not 35.
+  lines: List<Text> = ["table r 5 rows (a) # first", "table s 7 rows (b)"]
+  expect parse(lines.join(line_end)).join.tables.size == 2
+  expect error_in((lines + ["order r"]).join(line_end)) == "3:7: this order leaves out s"
+}
+
 test "any size reads back" (rows: RowCount) {
   expect parse("table r {each("{rows}", rows.with_commas())} rows (a)").join.tables[0].rows == rows
 }
