@@ -29,4 +29,6 @@
 - Names are made of letters, digits, `_`, `.` and `$`, and their case matters.
 - A size is a whole number up to 2^63 - 1. Commas or underscores have to mark thousands.
 - An `order` line has to name every table once.
+- An error points at the first thing that can't be read. So if the end of a line is missing, such as
+  a `)`, it points at the next word, or at the end of the file.
 - Line breaks don't matter, except that they end a `#` comment. LF, CR LF and CR all count.

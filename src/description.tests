@@ -1,4 +1,6 @@
+import random
 import tasks
+import ./samples
 
 const sample = """
   # Orders may come before their tables.
@@ -91,6 +93,37 @@ test "the first byte that isn't UTF-8 is named, with its place" {
 
   expect error_in(concat([before, bad])) == "{place}: this isn't UTF-8 text"
   expect error_in(concat([before, bad, ")\n", bad])) == "{place}: this isn't UTF-8 text"
+}
+
+const mistakes: List<Text> = [
+  "table t0 5 rows (a)",
+  "table x 1,5 rows (a)",
+  "table x 5 (a)",
+  "table x 99999999999999999999 rows (a)",
+  "table x 5 rows a",
+  "table x 5 rows (a; b)",
+  "table x 5 rows (a, b, a)",
+  "table x 5 rows (a) key (b)",
+  "table x 5 rows (a) key ()",
+  "table x 5 rows (a) primary key (a)",
+  "tabel x 5 rows (a)",
+  "order t0",
+  "order t0, t1, t1",
+  "order t0, t1, x",
+]
+
+test "a mistake is reported on its own line, wherever that is" (seed: u32) {
+  var rng = random.new(seed)
+  for mistake in mistakes {
+    var lines = samples.random_description(edit rng, 2).lines().map(line => Text(line))
+    for filler in ["", "  # table größe", "order t1, t0"] {
+      lines.insert(1 + rng.below(lines.size), filler)
+    }
+
+    at = 1 + rng.below(lines.size)
+    lines.insert(at, mistake)
+    expect error_in(lines.join("\n")).starts_with("{at + 1}:")
+  }
 }
 
 test "damaged input doesn't hang or panic" (position: u16, new_byte: u8?) {
