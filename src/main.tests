@@ -69,6 +69,31 @@ test "a mistake gets an error and no report" with scenarios {
   })
 }
 
+// One table more than `denominator`, and as many columns. Each table lacks one of the columns, and
+// so gets a weight of 1 / `denominator`.
+fn tables_weighted(denominator: Int) -> Text {
+  columns = List.filled_by(denominator + 1, at => "c{denominator}_{at}")
+  columns
+    .map(lacking => {
+      others = columns.filter(column => column != lacking)
+      "table no_{lacking} 1,000 rows ({others.join(", ")}) distinct\n"
+    })
+    .join("")
+}
+
+test "weights with a denominator above 2^31 get exit code 4 and no report" with scenarios {
+  with_tool(() => {
+    expect run_command("", input: tables_weighted(7)).stdout.contains("1,000^(1/7)")
+
+    // Together, these need a denominator of 6,692,786,100.
+    input = [4, 7, 9, 11, 13, 17, 19, 23, 25].map(tables_weighted).join("")
+    expect run_command("", input: input) == CommandResult {
+      exit_code: 4,
+      stderr: "joinbound: this join needs exponents above 2^31, which are too large to work out\n",
+    }
+  })
+}
+
 test "a reader that goes away ends the tool with 141" with scenarios {
   with_tool(() => {
     process = start_command("triangle")

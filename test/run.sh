@@ -22,6 +22,14 @@ echo 'table r 5 rows (a)' > in
 expect_exit 0 "$PROGRAM" in
 expect_text out 'at most 5 rows'
 
+# A script that saves the report has to learn that it was lost.
+if [ -w /dev/full ]; then
+  expect_exit 3 sh -c '"$PROGRAM" in > /dev/full'
+  expect_text err 'the output is incomplete'
+fi
+expect_exit 3 sh -c '"$PROGRAM" in >&-'
+expect_text err 'the output is incomplete'
+
 echo 'table r five rows (a)' > in
 expect_exit 1 "$PROGRAM" in
 expect_text err 'line 1, column 9: expected a size'
