@@ -1,5 +1,6 @@
 import random
-import ./samples { random_description, tables_in }
+import ./model { determined }
+import ./samples { any_description, random_description, tables_in, tangled_description }
 
 fn ceiling_of(text: Str) -> Text { lowest_ceiling(tables_in(text)).value.floor.decimal() }
 
@@ -67,7 +68,47 @@ test "nor when a large table has many keys to choose from" (seed: u32) {
   expect_lowest(tables_in("{hub} {others.join(" ")}"))
 }
 
-// The model: try all weights in sixths, which for four tables include every corner.
+test "nor on five to eight tables" (seed: u32) {
+  var rng = random.new(seed)
+  expect_lowest_corner(tables_in(any_description(edit rng, 5 + Int(seed % 4))))
+}
+
+test "nor when two large tables both have keys to choose from" (seed: u32) {
+  var rng = random.new(seed)
+  columns: List<Text> = ["a", "b", "c", "d", "e", "f", "g"]
+  var text = tangled_description(edit rng, 3 + Int(seed % 3))
+  for name in ["left", "right"] {
+    own = rng.sample(columns, 6)
+    text.add("table {name} {Int.max_value()} rows ({own.join(", ")})")
+    for _ in 0..4 {
+      text.add(" key ({rng.sample(own, 2 + rng.below(3)).join(", ")})")
+    }
+
+    text.add("\n")
+  }
+
+  expect_lowest_corner(tables_in(text))
+}
+
+// Such weights need five tables or more, and are too rare to leave to a few generated seeds.
+test "nor when the best weights are in quarters, fifths or finer" {
+  var rng = random.new(1), checked = 0
+  for _ in 0..2_000 {
+    tables = tables_in(tangled_description(edit rng, 7))
+    if lowest_ceiling(tables).cover.denominator <= 3 { continue }
+    expect_lowest_corner(tables)
+    checked += 1
+  }
+
+  expect checked >= 20
+}
+
+fn expect_lowest_corner(tables: [Table]) {
+  found = model.value_of(lowest_ceiling(tables).value)
+  expect model.compare(found, model.lowest_value(tables)) == 0
+}
+
+// A simpler model: try all weights in sixths, which for four tables include every corner.
 fn expect_lowest(tables: [Table]) {
   reaches = tables.map(each => determined(tables, Set.of(each.columns)))
   everything = Set.of(tables.flat_map(each => each.columns))
@@ -91,16 +132,4 @@ fn expect_lowest(tables: [Table]) {
 
   found = lowest_ceiling(tables).value
   expect found.radicand.pow(6 / found.degree) == lowest
-}
-
-fn determined(tables: [Table], take columns: Set<ColumnId>) -> Set<ColumnId> {
-  for _ in tables {
-    for each in tables {
-      if each.keys.any(key => key.all(column => columns.has(column))) {
-        columns.extend(each.columns)
-      }
-    }
-  }
-
-  columns
 }

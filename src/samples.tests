@@ -26,4 +26,44 @@ pub fn random_description(edit rng: Rng, table_count: Int) -> Text {
   text
 }
 
+const tangled_columns: List<Text> = ["a", "b", "c", "d", "e", "f", "g"]
+
+// In each list the sizes are close, or nearly squares of each other. Floats can't tell apart those
+// in the last two.
+const close_sizes: List<List<Int>> = [
+  [64],
+  [50, 60, 64, 70, 81, 100],
+  [9, 10, 11, 99, 100, 101],
+  [(1 << 62) - 1, 1 << 62, (1 << 62) + 1],
+  [1 << 31, (1 << 62) - 1, 1 << 62, (1 << 62) + 1],
+]
+
+// Tables of about one size and width, so that the best weights are often awkward fractions, and
+// only just better than the next best.
+pub fn tangled_description(edit rng: Rng, table_count: Int) -> Text {
+  candidates = close_sizes[rng.below(close_sizes.size)]
+  width = 2 + rng.below(3)
+  key_chance = [0.0, 0.3, 0.8][rng.below(3)]
+  var text = ""
+  for id in 0..table_count {
+    columns = rng.sample(tangled_columns, width + Int(rng.chance(0.2)))
+    rows = candidates[rng.below(candidates.size)]
+    text.add("table t{id} {rows} rows ({columns.join(", ")}) distinct")
+    for _ in 0..2 {
+      if not rng.chance(key_chance) { continue }
+      text.add(" key ({rng.sample(columns, columns.size - 1).join(", ")})")
+    }
+
+    text.add("\n")
+  }
+
+  text
+}
+
+// One of the two kinds above.
+pub fn any_description(edit rng: Rng, table_count: Int) -> Text {
+  if rng.chance(0.5) { return tangled_description(edit rng, table_count) }
+  random_description(edit rng, table_count)
+}
+
 pub fn tables_in(text: Str) -> List<Table> { description.parse(text).join.tables }
