@@ -1,7 +1,7 @@
-// A slow, plain way to find the lowest ceiling, for the tests. It shares no code with the search,
-// and has no simplex method, no pruning and no floats.
+// A slow, plain way to find the lowest ceiling and the best order, for the tests. It shares no code
+// with the searches, and has no simplex method and no floats.
 import big { Nat }
-import ./join { ColumnId, Table }
+import ./join { ColumnId, Table, TableId }
 import ./root { Root }
 
 // The `degree`th root of `radicand`.
@@ -68,8 +68,51 @@ pub fn lowest_value(tables: [Table]) -> Value {
   lowest else panic("covering every column has a corner")
 }
 
+// The lowest ceiling on each set of two or more tables, by their ids in rising order.
+pub type StepValues = Map<List<TableId>, Value>
+
+pub fn step_values(tables: [Table]) -> StepValues {
+  var values = Map<List<TableId>, Value>()
+  for count in 2..=tables.size {
+    for ids in choices(tables.size, count) { values[ids] = lowest_value(ids.map(id => tables[id])) }
+  }
+
+  values
+}
+
+pub fn value_after(values: StepValues, joined: [TableId]) -> Value {
+  values.get(joined.sorted()) else panic("a step joins two or more different tables")
+}
+
+pub fn peak_of(values: StepValues, order: [TableId]) -> Value {
+  var peak = value_after(values, order)
+  for count in 2..order.size {
+    value = value_after(values, order[..count])
+    if compare(value, peak) > 0 { peak = value }
+  }
+
+  peak
+}
+
+// Whether any order that begins with `start` keeps all its ceilings below the limit.
+pub fn can_stay_below(
+  values: StepValues,
+  table_count: Size,
+  limit: Value,
+  start: [TableId] = [],
+) -> Bool {
+  if start.size >= 2 and compare(value_after(values, start), limit) >= 0 { return false }
+  if start.size == table_count { return true }
+  for next in 0..table_count {
+    if start.has(next) { continue }
+    if can_stay_below(values, table_count, limit, start + [next]) { return true }
+  }
+
+  false
+}
+
 // Every way to choose `count` of the numbers below `size`.
-pub fn choices(size: Size, count: Size) -> List<List<Size>> {
+fn choices(size: Size, count: Size) -> List<List<Size>> {
   if count == 0 { return [[]] }
   if count > size { return [] }
   choices(size - 1, count) + choices(size - 1, count - 1).map(chosen => chosen + [size - 1])

@@ -1,5 +1,6 @@
 import random
-import ./samples { random_description, tables_in }
+import ./model
+import ./samples { random_description, tables_in, tangled_description }
 
 fn recommended(tables: [Table]) -> List<TableId> {
   recommend(tables, covers.lowest_ceiling(tables).value)
@@ -45,6 +46,11 @@ test "nor when tables hang off a triangle" (seed: u32) {
   expect_lowest_peak(tables_in(triangle + random_description(edit rng, 1 + Int(seed % 3))))
 }
 
+test "nor when the orders are close, and the weights are fractions" (seed: u32) {
+  var rng = random.new(seed)
+  expect_lowest_peak(tables_in(tangled_description(edit rng, 5 + Int(seed % 3))))
+}
+
 test "forty small lookups don't make the search try their cross products" {
   keys = List.filled_by(40, at => "k{at}")
   var text = """
@@ -61,22 +67,11 @@ fn expect_lowest_peak(tables: [Table]) {
   order = recommended(tables)
   expect order.sorted() == List.filled_by(tables.size, id => TableId(id))
 
-  var peak = ceiling_after(tables, order).value
-  for count in 2..order.size {
-    value = ceiling_after(tables, order[..count]).value
-    if value.compare(peak) > 0 { peak = value }
+  // The ceilings come from the model, so one that the search gets too high can't excuse an order.
+  ceilings = model.step_values(tables)
+  for joined, value in ceilings {
+    expect model.compare(model.value_of(ceiling_after(tables, joined).value), value) == 0
   }
 
-  expect not can_stay_below(tables, [], peak)
-}
-
-// The model: try every way to complete an order.
-fn can_stay_below(tables: [Table], order: [TableId], limit: Root) -> Bool {
-  if order.size >= 2 and ceiling_after(tables, order).value.compare(limit) >= 0 { return false }
-  if order.size == tables.size { return true }
-  for next in 0..tables.size {
-    if not order.has(next) and can_stay_below(tables, order + [next], limit) { return true }
-  }
-
-  false
+  expect not model.can_stay_below(ceilings, tables.size, model.peak_of(ceilings, order))
 }
