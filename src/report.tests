@@ -1,5 +1,10 @@
+import random
 import ./covers
 import ./description
+import ./join { Table }
+import ./model
+import ./printed { Account, Bound, Report, pieces, read_fraction }
+import ./samples
 
 fn report_on(text: Str) -> Text {
   join = description.parse(text).join
@@ -125,4 +130,158 @@ test "points out a cross product" {
 
 test "a single table has no order" {
   expect not full_report("table r 2 rows (a) order r").contains("order")
+}
+
+fn read_back(text: Str) -> Report {
+  printed.read_report(render(analysis.analyze(description.parse(text)), true))
+}
+
+test "every printed reason holds up" (seed: u32) {
+  var rng = random.new(seed)
+  _ = checked_reasons(samples.any_description(edit rng, 1 + Int(seed % 6)))
+}
+
+test "the samples reach every kind of reason" {
+  var rng = random.new(1), reasons = List<Text>()
+  for _ in 0..100 {
+    reasons.append(checked_reasons(samples.any_description(edit rng, 6)))
+  }
+
+  for kind in ["/2 + ", "/3 + ", "/2 (through keys)", "1 (through keys)", "determined by"] {
+    expect reasons.count(reason => reason.contains(kind)) >= 3
+  }
+}
+
+// Goes through the report as a doubtful client would, with the description beside it.
+fn checked_reasons(text: Str) -> List<Text> {
+  join = description.parse(text).join
+  report = read_back(text)
+  expect report.whole.joined == join.tables.map(each => each.name)
+  expect report.sizes == join.tables.map(each => each.rows.with_commas())
+  expect_formula(report)
+
+  keyless = text.lines().filter(line => not line.contains("key") and not line.contains("distinct"))
+  expect (report.repeats_note is none) == keyless.is_empty()
+  if report.repeats_note is some(note) {
+    expect note.contains(" in {keyless.map(line => pieces(line, " ")[1]).join(", ")}. ")
+  }
+
+  var reasons = List<Text>()
+  for bound in [report.whole] + report.sections.flat_map(section => section.steps) {
+    // An order's last step is the whole join, which is explained only once.
+    is_whole = bound.joined.size == join.tables.size
+    if is_whole { expect bound.weights == report.whole.weights }
+    accounts = if is_whole { report.whole.accounts } else { bound.accounts }
+    tables = join.tables.filter(each => bound.joined.has(each.name))
+    expect_product(tables, bound)
+    expect_accounted_for(join, tables, bound.weights, accounts)
+    reasons.append(accounts.map(account => account.reason))
+  }
+
+  reasons
+}
+
+fn expect_formula(report: Report) {
+  var powers = List<Text>()
+  for id, name in report.whole.joined {
+    weight = report.whole.weights.get(name) else continue
+    powers.push(report.sizes[id] + if weight == "1" { "" } else { "^({weight})" })
+  }
+
+  rounding = if powers.any(power => power.contains("/")) { ", rounded down" } else { "" }
+  formula = powers.join(" × ") + rounding
+  if report.headline.cut_text(": ").1 is some(shown) {
+    expect shown == "{formula}."
+  } else {
+    expect formula == report.whole.ceiling
+  }
+}
+
+fn common_denominator(weights: [Text]) -> Size {
+  var common: Size = 1
+  for weight in weights {
+    denominator = read_fraction(weight).denominator
+    common = common / common.gcd(denominator) * denominator
+  }
+
+  common
+}
+
+fn numerator_over(denominator: Size, weight: Str) -> Size {
+  fraction = read_fraction(weight)
+  fraction.numerator * denominator / fraction.denominator
+}
+
+fn expect_product(tables: [Table], bound: Bound) {
+  expect bound.weights.all((name, _) => bound.joined.has(name))
+  degree = common_denominator(bound.weights.values())
+  var product = Nat.from_u64(1)
+  for each in tables {
+    weight = bound.weights.get(each.name) else continue
+    product = product.mul(Nat.from_u64(u64(each.rows)).pow(numerator_over(degree, weight)))
+  }
+
+  rows = Nat.parse_decimal(bound.ceiling.replace(",", "")) else panic("a ceiling is a number")
+  expect rows.pow(degree).compare(product) <= 0
+  expect rows.add(Nat.from_u64(1)).pow(degree).compare(product) > 0
+}
+
+fn expect_accounted_for(
+  join: Join,
+  tables: [Table],
+  weights: Map<Text, Text>,
+  accounts: [Account],
+) {
+  columns = Set.of(tables.flat_map(each => each.columns)).keys().sorted()
+  expect accounts.size == columns.size
+
+  // For each column, the columns that its reason relies on.
+  var relies_on = Map<ColumnId, List<ColumnId>>()
+  for at, column in columns {
+    account = accounts[at]
+    holders = tables.filter(each => each.columns.has(column))
+    expect account.column == written(join, column)
+    expect account.holders == holders.map(each => each.name)
+    if account.reason.strip_prefix("covered: ") is some(terms) {
+      expect_covered(tables, weights, column, pieces(terms, " + "))
+      relies_on[column] = []
+    }
+
+    for each in holders {
+      for key in each.keys {
+        names = key.map(part => written(join, part)).join(", ")
+        if account.reason == "determined by the key ({names}) of {each.name}" {
+          relies_on[column] = key
+        }
+      }
+    }
+  }
+
+  // Each has a true reason, and following the reasons never goes in a circle.
+  var settled = Set<ColumnId>()
+  for _ in columns {
+    for column, needed in relies_on {
+      if needed.all(each => settled.has(each)) { _ = settled.add(column) }
+    }
+  }
+
+  expect settled == Set.of(columns)
+}
+
+fn written(join: Join, column: ColumnId) -> Text {
+  if join.columns[column] is :named(name) { name } else { "(row number)" }
+}
+
+fn expect_covered(tables: [Table], weights: Map<Text, Text>, column: ColumnId, terms: [Text]) {
+  var counted = List<Text>()
+  for each in tables {
+    weight = weights.get(each.name) else continue
+    if not model.determined(tables, Set.of(each.columns)).has(column) { continue }
+    remark = if each.columns.has(column) { "" } else { " (through keys)" }
+    if terms.has("{each.name} {weight}{remark}") { counted.push(weight) }
+  }
+
+  expect counted.size == terms.size
+  whole = common_denominator(counted)
+  expect counted.sum(weight => numerator_over(whole, weight)) >= whole
 }
