@@ -13,6 +13,8 @@ pub fn compare(a: Value, b: Value) -> Int {
   a.radicand.pow(b.degree).compare(b.radicand.pow(a.degree))
 }
 
+pub fn Value.floor(self) -> Nat { Root(@radicand, @degree).floor }
+
 // The columns that follow from these by way of keys.
 pub fn determined(tables: [Table], take columns: Set<ColumnId>) -> Set<ColumnId> {
   for _ in tables {

@@ -2,8 +2,8 @@ import random
 import ./covers
 import ./description
 import ./join { Table }
-import ./model
-import ./printed { Account, Bound, Report, pieces, read_fraction }
+import ./model { StepValues, Value }
+import ./printed { Account, Bound, Report, Section, pieces, read_fraction }
 import ./samples
 
 fn report_on(text: Str) -> Text {
@@ -284,4 +284,107 @@ fn expect_covered(tables: [Table], weights: Map<Text, Text>, column: ColumnId, t
   expect counted.size == terms.size
   whole = common_denominator(counted)
   expect counted.sum(weight => numerator_over(whole, weight)) >= whole
+}
+
+// What the model says about a join.
+type Facts { tables: List<Table>, values: StepValues, limit: Nat }
+
+test "the flags, the verdicts and the risky first steps are the model's" (seed: u32) {
+  var rng = random.new(seed)
+  text = samples.any_description(edit rng, 2 + Int(seed % 5))
+  tables = samples.tables_in(text)
+  listed = tables.map(each => each.name)
+  asked = List.filled_by(rng.below(3), _ => rng.sample(listed, listed.size))
+  report = read_back(text + asked.map(order => "order {order.join(", ")}\n").join(""))
+
+  whole = model.lowest_value(tables).floor()
+  expect report.headline.starts_with("The join has at most {counted_rows(whole)}")
+  var limit = whole
+  for each in tables {
+    if Nat.from_u64(u64(each.rows)).compare(limit) > 0 { limit = Nat.from_u64(u64(each.rows)) }
+  }
+
+  facts = Facts { tables, values: model.step_values(tables), limit }
+  best = pieces(report.sections[0].heading[0].trim_prefix("Recommended order: "), ", ")
+  expect best.sorted() == listed.sorted()
+  expect not model.can_stay_below(facts.values, tables.size, facts.peak_of(best))
+
+  var plans: List<(Text, List<Text>)> = [("Recommended order", best)]
+  for order in asked { plans.push(("Your order", order)) }
+  if asked.is_empty() and best != listed { plans.push(("The order as listed", listed)) }
+  for at, (title, order) in plans { facts.expect_plan(report.sections[at], title, order, best) }
+  facts.expect_openings(report.sections[plans.size..])
+}
+
+fn Facts.expect_plan(self, section: Section, title: Str, order: [Text], best: [Text]) {
+  expect section.steps.size == order.size - 1
+  for at, step in section.steps { @expect_step(step, order[..at + 2]) }
+
+  peak = @peak_of(order)
+  lowest = @peak_of(best)
+  verdict = if model.compare(peak, lowest) == 0 {
+    "and no order's is lower"
+  } else {
+    "where the recommended order's is {lowest.floor().decimal().with_commas()}"
+  }
+
+  var heading: List<Text> = [
+    "{title}: {order.join(", ")}",
+    "Its largest ceiling is {counted_rows(peak.floor())}, {verdict}.",
+  ]
+
+  if section.steps.any(step => step.is_flagged) {
+    subject = if @balloons(lowest) { "Like every order, it" } else { "It" }
+    heading.push(
+      "{subject} could balloon at !, though the tables and the final result stay within "
+        + "{counted_rows(@limit)}."
+    )
+  }
+
+  expect section.heading == heading
+}
+
+fn Facts.expect_openings(self, sections: [Section]) {
+  var risky = List<List<Text>>()
+  for at, first in @tables {
+    for second in @tables[at + 1..] {
+      pair: List<Text> = [first.name, second.name]
+      if @shares_a_column(pair) and @balloons(@value_after(pair)) { risky.push(pair) }
+    }
+  }
+
+  risky.sort_with((a, b) => model.compare(@value_after(a), @value_after(b)) > 0)
+  expect sections.size == Int(not risky.is_empty())
+  for section in sections {
+    expect section.heading == ["Any order that starts with one of these could balloon."]
+    expect section.steps.size == risky.size
+    for at, step in section.steps { @expect_step(step, risky[at]) }
+  }
+}
+
+fn Facts.expect_step(self, step: Bound, joined: [Text]) {
+  expect step.joined == joined
+  expect step.ceiling == @value_after(joined).floor().decimal().with_commas()
+  expect step.is_flagged == @balloons(@value_after(joined))
+  expect step.is_cross_product == not @shares_a_column(joined)
+}
+
+fn Facts.ids_of(self, names: [Text]) -> List<TableId> {
+  names.map(name => @tables.find_where(each => each.name == name) else panic("no such table"))
+}
+
+fn Facts.value_after(self, joined: [Text]) -> Value { model.value_after(@values, @ids_of(joined)) }
+
+fn Facts.peak_of(self, order: [Text]) -> Value { model.peak_of(@values, @ids_of(order)) }
+
+fn Facts.balloons(self, value: Value) -> Bool { value.floor().compare(@limit) > 0 }
+
+// Whether the last table has a column of an earlier one.
+fn Facts.shares_a_column(self, joined: [Text]) -> Bool {
+  columns = @ids_of(joined).map(id => Set.of(@tables[id].columns))
+  columns[..joined.size - 1].any(earlier => earlier.has_any(columns[joined.size - 1]))
+}
+
+fn counted_rows(count: Nat) -> Text {
+  count.decimal().with_commas() + if count == Nat.from_u64(1) { " row" } else { " rows" }
 }
