@@ -5,6 +5,7 @@ import ./covers
 import ./description { Description }
 import ./join { Join, Table, TableId }
 import ./orders
+import ./root { is_at_most }
 
 pub data Step {
   joined: List<TableId>,  // the order so far, ending with the table that this step adds
@@ -104,10 +105,40 @@ fn step_for(tables: [Table], joined: [TableId]) -> Step {
 // The first step with the largest ceiling.
 pub fn Plan.peak(self) -> read Step {
   require not @steps.is_empty()
+  claim @steps.has(result)
+  claim every step in @steps { is_at_most(step.ceiling.value, result.ceiling.value) }
+
+  // No step shows a larger number than the one that the report calls the largest.
+  claim every step in @steps {
+    step.ceiling.value.floor.value() <= result.ceiling.value.floor.value()
+  }
 
   var highest: Size = 0
   for at, step in @steps {
-    if step.ceiling.value.compare(@steps[highest].ceiling.value) > 0 { highest = at }
+    invariant highest < @steps.size
+    invariant every earlier in @steps[..at] {
+      is_at_most(earlier.ceiling.value, @steps[highest].ceiling.value)
+    }
+
+    if step.ceiling.value.compare(@steps[highest].ceiling.value) > 0 {
+      prove every earlier in @steps[..at] {
+        is_at_most(earlier.ceiling.value, step.ceiling.value)
+      } by {
+        root.order_is_transitive(
+          earlier.ceiling.value,
+          @steps[highest].ceiling.value,
+          step.ceiling.value,
+        )
+      }
+
+      highest = at
+    }
+  }
+
+  prove every step in @steps {
+    step.ceiling.value.floor.value() <= @steps[highest].ceiling.value.floor.value()
+  } by {
+    root.floors_decide(@steps[highest].ceiling.value, step.ceiling.value)
   }
 
   @steps[highest]

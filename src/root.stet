@@ -56,6 +56,11 @@ pub fn Root.compare(self, other: Root) -> Int {
   raise(@radicand, other.degree).compare(raise(other.radicand, @degree))
 }
 
+// Whether one root is at most another, exactly.
+pub spec fn is_at_most(low: Root, high: Root) -> Bool {
+  low.radicand.value().power(high.degree) <= high.radicand.value().power(low.degree)
+}
+
 // The same as `base.pow(exponent)`, with its claim in terms of std's powers.
 pub fn raise(base: Nat, exponent: Size) -> Nat {
   claim result.value() == base.value().power(exponent)
@@ -73,7 +78,7 @@ pub proof fn power_keeps_order(low: Int, high: Int, exponent: Int) {
   claim if low < high { low.power(exponent) < high.power(exponent) }
 }
 
-proof fn floors_decide(low: Root, high: Root) {
+pub proof fn floors_decide(low: Root, high: Root) {
   claim if low.floor.value() < high.floor.value() {
     low.radicand.value().power(high.degree) < high.radicand.value().power(low.degree)
   }
@@ -85,4 +90,34 @@ proof fn floors_decide(low: Root, high: Root) {
     power_grows_with_base(between.power(high.degree), high.radicand.value(), low.degree)
     power_of_power(between, low.degree, high.degree)
   }
+}
+
+pub proof fn order_is_transitive(a: Root, b: Root, c: Root) {
+  claim if is_at_most(a, b) and is_at_most(b, c) { is_at_most(a, c) }
+
+  if is_at_most(a, b) and is_at_most(b, c) {
+    // Raise all three roots to the product of their degrees.
+    raise_both(a.radicand.value(), b.degree, b.radicand.value(), a.degree, c.degree)
+    raise_both(b.radicand.value(), c.degree, c.radicand.value(), b.degree, a.degree)
+    power_grows_with_base(0, c.radicand.value(), a.degree)
+    power_keeps_order(
+      c.radicand.value().power(a.degree),
+      a.radicand.value().power(c.degree),
+      b.degree,
+    )
+    power_of_power(b.radicand.value(), a.degree, c.degree)
+    power_of_power(b.radicand.value(), c.degree, a.degree)
+  }
+}
+
+proof fn raise_both(low: Int, m: Int, high: Int, n: Int, k: Int) {
+  require low >= 0, m >= 0, n >= 0, k >= 0, low.power(m) <= high.power(n)
+  claim low.power(k).power(m) <= high.power(k).power(n)
+
+  power_grows_with_base(0, low, m)
+  power_grows_with_base(low.power(m), high.power(n), k)
+  power_of_power(low, m, k)
+  power_of_power(low, k, m)
+  power_of_power(high, n, k)
+  power_of_power(high, k, n)
 }
