@@ -30,7 +30,7 @@ pub fn analyze(described: Description) -> Analysis {
   whole = covers.lowest_ceiling(tables)
   recommended = plan_for(tables, orders.recommend(tables, whole.value))
   asked = described.orders.map(order => plan_for(tables, order))
-  listed = List.filled_by(tables.size, id => TableId(id))
+  listed = orders.as_listed(tables)
   Analysis {
     join: described.join,
     whole,

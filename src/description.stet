@@ -5,12 +5,10 @@
 //     order visits, orders
 import scan { Scanner }
 import unicode
-import ./join { Column, ColumnId, Join, RowCount, Table, TableId }
+import ./join { Column, ColumnId, Join, RowCount, Table, TableId, is_order }
 
-pub data Description {
-  join: Join,
-  orders: List<List<TableId>>,  // Each has every table once.
-}
+pub type Description { pub readonly join: Join, pub readonly orders: List<List<TableId>> }
+  claim every order in @orders { is_order(order, @join.tables.size) }
 
 // A name, and where it was written, for errors.
 data Name { text: Text, offset: Size }
@@ -24,6 +22,8 @@ pub fn parse(input: [u8]) -> Description {
   var scanner = scan.new(as_text(lines), comments)
   var join = Join { tables: [], columns: [] }, orders = List<List<Name>>()
   while scanner.skip_to_token() is not none {
+    invariant every names in orders { names.all_distinct(name => name.text) }
+
     if eat_keyword(edit scanner, "table") {
       read_table(edit scanner, edit join)
     } else if eat_keyword(edit scanner, "order") {
@@ -129,8 +129,12 @@ fn read_column_list(edit scanner: Scanner) -> List<Name> {
 
 // Reads one or more different names, with commas between them.
 fn read_names(edit scanner: Scanner, kind: Str) -> List<Name> {
+  claim if succeeds { result.all_distinct(name => name.text) }
+
   var names = List<Name>()
   loop {
+    invariant names.all_distinct(each => each.text)
+
     name = read_name(edit scanner, kind)
     if names.any(other => other.text == name.text) {
       fail scanner.error_at(name.offset, "{name.text} is listed twice")
@@ -160,6 +164,9 @@ fn eat_keyword(edit scanner: Scanner, keyword: Str) -> Bool {
 }
 
 fn resolve_order(scanner: Scanner, tables: [Table], names: [Name]) -> List<TableId> {
+  proved require names.all_distinct(name => name.text)
+  claim if succeeds { is_order(result, tables.size) }
+
   order: List<TableId> = names.map(name => {
     tables.find_where(each => each.name == name.text)
       else fail scanner.error_at(name.offset, "there's no table called {name.text}")
@@ -171,5 +178,6 @@ fn resolve_order(scanner: Scanner, tables: [Table], names: [Name]) -> List<Table
     }
   }
 
+  proof join.full_selection_is_order(order, tables.size)
   order
 }

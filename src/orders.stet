@@ -1,7 +1,7 @@
 // Join orders. An order starts with two tables, and each later step joins one more to the result.
 import ./ceiling { Ceiling }
 import ./covers
-import ./join { ColumnId, Table, TableId }
+import ./join { ColumnId, Table, TableId, is_order, is_selection }
 import ./root { Root }
 
 // The ceiling on the join of some of the tables, which doesn't depend on their order.
@@ -17,6 +17,15 @@ pub spec fn is_about(bound: Ceiling, tables: [Table], joined: [TableId]) -> Bool
     and every at, id in joined.sorted() { tables.get(id) == bound.tables[at] }
 }
 
+// The order of the description.
+pub fn as_listed(tables: [Table]) -> List<TableId> {
+  claim is_order(result, tables.size) and every at, id in result { id == at }
+
+  ids = List.filled_by(tables.size, id => TableId(id))
+  proof join.full_selection_is_order(ids, tables.size)
+  ids
+}
+
 // The start of an order.
 type Prefix {
   order: List<TableId>,
@@ -28,21 +37,32 @@ type Prefix {
 // Returns an order whose largest ceiling is the lowest of any. This is Dijkstra's search over sets
 // of tables, where a path costs as much as its worst step.
 pub fn recommend(tables: [Table], whole: Root) -> List<TableId> {
-  all_ids = List.filled_by(tables.size, id => TableId(id))
+  claim if succeeds { is_order(result, tables.size) }
+
+  all_ids = as_listed(tables)
   if tables.size <= 2 { return all_ids }
 
   var frontier = Heap<Prefix>(), seen = Set<List<TableId>>()
   least_peak = unavoidable_peak(tables, all_ids, whole)
   core = core_of(tables, all_ids)
   for second in all_ids {
+    invariant every prefix in frontier.items() { is_selection(prefix.order, tables.size) }
+
     for first in 0..second {
+      invariant every prefix in frontier.items() { is_selection(prefix.order, tables.size) }
+
       frontier.push(extended(tables, [first], second, least_peak), is_more_promising)
     }
   }
 
   while frontier.pop(is_more_promising) is some(prefix) {
+    invariant every each in frontier.items() { is_selection(each.order, tables.size) }
+
+    proof join.full_selection_is_order(prefix.order, tables.size)
     if prefix.order.size == tables.size { return prefix.order }
     for next in worth_joining(tables, all_ids, core, prefix.order) {
+      invariant every each in frontier.items() { is_selection(each.order, tables.size) }
+
       // Peaks only rise, so the first way that's found to a set of tables is as good as any.
       if not seen.add(((copy prefix.order) + [next]).sorted()) { continue }
       frontier.push(extended(tables, prefix.order, next, prefix.peak), is_more_promising)
@@ -66,6 +86,8 @@ fn unavoidable_peak(tables: [Table], all_ids: [TableId], whole: Root) -> Root {
 }
 
 fn extended(tables: [Table], order: [TableId], next: TableId, peak: Root) -> Prefix {
+  claim if succeeds { result.order == order + [next] }
+
   longer = order + [next]
   value = ceiling_after(tables, longer).value
   Prefix {
@@ -83,6 +105,8 @@ fn worth_joining(
   core: [TableId],
   order: [TableId],
 ) -> List<TableId> {
+  claim every id in result { all_ids.has(id) and not order.has(id) }
+
   remaining = all_ids.filter(id => not order.has(id))
 
   // A table whose key is among the columns so far raises no ceiling, now or at any later step.
