@@ -3,7 +3,7 @@ import big { Nat }
 import ./ceiling { Ceiling }
 import ./covers
 import ./description { Description }
-import ./join { Join, Table, TableId }
+import ./join { Join, Table, TableId, is_order }
 import ./orders
 import ./root { is_at_most }
 
@@ -14,17 +14,39 @@ pub data Step {
 
 pub data Plan { order: List<TableId>, steps: List<Step> }
 
-pub data Analysis {
-  join: Join,
-  whole: Ceiling,
-  recommended: Plan,
-  asked: List<Plan>,           // for the description's `order` lines
-  as_listed: Plan?,            // if there are none, and it isn't the recommended order
-  risky_openings: List<Step>,  // first steps that could balloon, worst first, but no cross products
+pub type Analysis {
+  pub readonly join: Join,
+  pub readonly whole: Ceiling,
+  pub readonly recommended: Plan,
+  pub readonly asked: List<Plan>,  // for the description's `order` lines
+  pub readonly as_listed: Plan?,   // if there are none, and it isn't the recommended order
+  pub readonly risky_openings: List<Step>,
+}
+  claim @whole.tables == @join.tables
+  claim is_plan(@recommended, @join.tables)
+  claim every plan in @asked { is_plan(plan, @join.tables) }
+  claim if @as_listed is some(plan) { is_plan(plan, @join.tables) }
+
+// It names every table once, and each step's ceiling is for the tables that are joined so far.
+pub spec fn is_plan(plan: Plan, tables: [Table]) -> Bool {
+  is_order(plan.order, tables.size)
+    and plan.steps.size == max(plan.order.size - 1, 0)
+    and every at, step in plan.steps {
+      step.joined == plan.order[..at + 2] and orders.is_about(step.ceiling, tables, step.joined)
+    }
 }
 
 pub fn analyze(described: Description) -> Analysis {
-  claim if succeeds { result.whole.tables == described.join.tables }
+  claim if succeeds {
+    result.join == described.join and result.whole.tables == described.join.tables
+  }
+
+  claim if succeeds { result.asked.map(plan => plan.order) == described.orders }
+
+  // With no `order` line, the order of the description is always checked.
+  claim if succeeds and described.orders.is_empty() {
+    every at, id in (result.as_listed else result.recommended).order { id == at }
+  }
 
   tables = described.join.tables
   whole = covers.lowest_ceiling(tables)
@@ -79,15 +101,8 @@ fn risky_openings(tables: [Table], whole: Ceiling) -> List<Step> {
 }
 
 fn plan_for(tables: [Table], order: [TableId]) -> Plan {
-  claim if succeeds {
-    result.order == order and result.steps.size == max(order.size - 1, 0)
-  }
-
-  claim if succeeds {
-    every at, step in result.steps {
-      step.joined == order[..at + 2] and orders.is_about(step.ceiling, tables, step.joined)
-    }
-  }
+  proved require is_order(order, tables.size)
+  claim if succeeds { result.order == order and is_plan(result, tables) }
 
   var steps = List<Step>()
   for count in 2..=order.size { steps.push(step_for(tables, order[..count])) }
