@@ -18,14 +18,16 @@ pub type Analysis {
   pub readonly join: Join,
   pub readonly whole: Ceiling,
   pub readonly recommended: Plan,
-  pub readonly asked: List<Plan>,  // for the description's `order` lines
-  pub readonly as_listed: Plan?,   // if there are none, and it isn't the recommended order
-  pub readonly risky_openings: List<Step>,
+  pub readonly asked: List<Plan>,           // for the description's `order` lines
+  pub readonly as_listed: Plan?,            // if there are none, and it isn't the recommended order
+  pub readonly risky_openings: List<Step>,  // worst first
 }
   claim @whole.tables == @join.tables
   claim is_plan(@recommended, @join.tables)
   claim every plan in @asked { is_plan(plan, @join.tables) }
   claim if @as_listed is some(plan) { is_plan(plan, @join.tables) }
+  claim every step in @risky_openings { is_risky_opening(step, @join.tables, @whole) }
+  claim misses_no_risk(@risky_openings, @join.tables, @whole, @join.tables.size)
 
 // It names every table once, and each step's ceiling is for the tables that are joined so far.
 pub spec fn is_plan(plan: Plan, tables: [Table]) -> Bool {
@@ -34,6 +36,48 @@ pub spec fn is_plan(plan: Plan, tables: [Table]) -> Bool {
     and every at, step in plan.steps {
       step.joined == plan.order[..at + 2] and orders.is_about(step.ceiling, tables, step.joined)
     }
+}
+
+// A first step that could balloon, and isn't a cross product.
+pub spec fn is_risky_opening(step: Step, tables: [Table], whole: Ceiling) -> Bool {
+  step.joined.size == 2
+    and is_opening(tables, step.joined[0], step.joined[1])
+    and orders.is_about(step.ceiling, tables, step.joined)
+    and balloons(step.ceiling, whole)
+}
+
+pub spec fn is_opening(tables: [Table], first: TableId, second: TableId) -> Bool {
+  first < second < tables.size
+    and tables[first].columns.any(column => tables[second].columns.has(column))
+}
+
+// The steps include every risky opening that begins with one of the first `count` tables.
+pub spec fn misses_no_risk(steps: [Step], tables: [Table], whole: Ceiling, count: Size) -> Bool {
+  every first in 0..count {
+    every second in 0..tables.size { is_listed_if_risky(steps, tables, whole, first, second) }
+  }
+}
+
+pub spec fn is_listed_if_risky(
+  steps: [Step],
+  tables: [Table],
+  whole: Ceiling,
+  first: TableId,
+  second: TableId,
+) -> Bool {
+  if is_opening(tables, first, second)
+      and orders.ceiling_after(tables, [first, second]) returns bound
+      and balloons(bound, whole) {
+    any step in steps { step.joined == [first, second] }
+  } else {
+    true
+  }
+}
+
+// A step could balloon if it may have more rows than any table has, and than the whole join can.
+pub spec fn balloons(step: Ceiling, whole: Ceiling) -> Bool {
+  rows = step.value.floor.value()
+  rows > whole.value.floor.value() and every each in whole.tables { rows > each.rows }
 }
 
 pub fn analyze(described: Description) -> Analysis {
@@ -67,11 +111,8 @@ pub fn analyze(described: Description) -> Analysis {
   }
 }
 
-// A step could balloon if it may have more rows than any table has, and than the whole join can.
 pub fn could_balloon(step: Ceiling, whole: Ceiling) -> Bool {
-  spec rows = step.value.floor.value()
-  claim result
-    == (rows > whole.value.floor.value() and every each in whole.tables { rows > each.rows })
+  claim result == balloons(step, whole)
 
   step.value.floor.compare(balloon_limit(whole)) > 0
 }
@@ -87,9 +128,22 @@ pub fn balloon_limit(whole: Ceiling) -> Nat {
 }
 
 fn risky_openings(tables: [Table], whole: Ceiling) -> List<Step> {
+  claim if succeeds {
+    every step in result { is_risky_opening(step, tables, whole) }
+  }
+
+  claim if succeeds { misses_no_risk(result, tables, whole, tables.size) }
+
   var risky = List<Step>()
   for first in 0..tables.size {
+    invariant every step in risky { is_risky_opening(step, tables, whole) }
+    invariant misses_no_risk(risky, tables, whole, first)
+
     for second in first + 1..tables.size {
+      invariant every step in risky { is_risky_opening(step, tables, whole) }
+      invariant misses_no_risk(risky, tables, whole, first)
+      invariant every other in 0..second { is_listed_if_risky(risky, tables, whole, first, other) }
+
       if orders.is_cross_product(tables, [first], second) { continue }
       step = step_for(tables, [first, second])
       if could_balloon(step.ceiling, whole) { risky.push(step) }
