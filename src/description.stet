@@ -5,7 +5,7 @@
 //     order visits, orders
 import scan { Scanner }
 import unicode
-import ./join { Column, ColumnId, Join, RowCount, Table, TableId, is_order }
+import ./join { ColumnId, Join, RowCount, Table, TableId, are_named, is_order }
 
 pub type Description { pub readonly join: Join, pub readonly orders: List<List<TableId>> }
   claim every order in @orders { is_order(order, @join.tables.size) }
@@ -20,7 +20,7 @@ pub fn parse(input: [u8]) -> Description {
   // The scanner only knows LF, so a comment that ends with a lone CR would hide the next lines.
   lines = (input.strip_prefix("\u{feff}") else input).replace("\r\n", "\n").replace("\r", "\n")
   var scanner = scan.new(as_text(lines), comments)
-  var join = Join { tables: [], columns: [] }, orders = List<List<Name>>()
+  var join = Join(), orders = List<List<Name>>()
   while scanner.skip_to_token() is not none {
     invariant every names in orders { names.all_distinct(name => name.text) }
 
@@ -59,26 +59,13 @@ fn read_table(edit scanner: Scanner, edit join: Join) {
   rows = read_size(edit scanner)
   var columns = List<ColumnId>()
   for column in read_column_list(edit scanner) {
-    columns.push(find_column(join, column) else add_column(edit join, :named(column.text)))
+    invariant are_named(columns, join.columns)
+
+    columns.push(join.add_column(column.text))
   }
 
-  var keys = read_keys(edit scanner, join, name, columns)
-  if keys.is_empty() {
-    row_number = add_column(edit join, :row_number)
-    columns.push(row_number)
-    keys.push([row_number])
-  }
-
-  join.tables.push(Table { name: name.text, rows, columns, keys })
-}
-
-fn find_column(join: Join, name: Name) -> ColumnId? {
-  join.columns.find_where(column => column is :named(text) and text == name.text)
-}
-
-fn add_column(edit join: Join, take column: Column) -> ColumnId {
-  join.columns.push(column)
-  join.columns.size - 1
+  keys = read_keys(edit scanner, join, name, columns)
+  join.add_table(Table { name: name.text, rows, columns, keys })
 }
 
 fn read_keys(
@@ -94,7 +81,7 @@ fn read_keys(
     } else if eat_keyword(edit scanner, "key") {
       names = read_column_list(edit scanner)
       keys.push(names.map(name => {
-        if find_column(join, name) is some(column) and columns.has(column) { return column }
+        if join.find_column(name.text) is some(column) and columns.has(column) { return column }
         fail scanner.error_at(name.offset, "{table_name.text} has no column called {name.text}")
       }))
     } else {

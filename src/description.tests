@@ -16,22 +16,21 @@ fn error_in(input: [u8]) -> Text {
 }
 
 test "reads tables, keys and orders" {
-  expect parse(sample) == Description {
-    join: Join {
-      tables: [
-        Table { name: "orders", rows: 1_500_000, columns: [0, 1], keys: [[0]] },
-        Table { name: "visits", rows: 80_000, columns: [1, 2], keys: [[1, 2]] },
-      ],
-      columns: [:named("order_id"), :named("customer_id"), :named("day")],
-    },
-    orders: [[1, 0]],
-  }
+  Description { join, orders } = parse(sample)
+  expect join.described == [
+    Table { name: "orders", rows: 1_500_000, columns: [0, 1], keys: [[0]] },
+    Table { name: "visits", rows: 80_000, columns: [1, 2], keys: [[1, 2]] },
+  ]
+  expect join.tables == join.described
+  expect join.columns == [:named("order_id"), :named("customer_id"), :named("day")]
+  expect orders == [[1, 0]]
 }
 
 test "each table with no key gets its own row number" {
   join = parse("table r 1 row (a) table s 0 rows (a)").join
   expect join.columns == [:named("a"), :row_number, :row_number]
   expect join.tables.map(each => each.keys) == [[[1]], [[2]]]
+  expect join.described.all(each => each.columns == [0] and each.keys.is_empty())
 }
 
 test "names may be keywords or use any letters, and their case matters" {

@@ -19,7 +19,76 @@ pub data Table {
 // its rows, as its key, so that the rest of the program never has to think about repeats.
 pub type Column = named(Text) | row_number
 
-pub data Join { tables: List<Table>, columns: List<Column> }
+pub type Join {
+  pub readonly described: List<Table> = [],  // as the description has them
+  pub readonly tables: List<Table> = [],     // the same, with row numbers where there's no key
+  pub readonly columns: List<Column> = [],
+}
+  claim adds_row_numbers(@described, @tables)
+  claim every each in @described { are_named(each.columns, @columns) }
+  claim every id, each in @tables {
+    every column in each.columns { column < @columns.size }
+      and (not @described[id].keys.is_empty() or @columns[row_number_of(each)] is :row_number)
+  }
+
+pub fn Join.new() -> Join {
+  claim result.described.is_empty()
+
+  Join {}
+}
+
+pub fn Join.find_column(self, name: Str) -> ColumnId? {
+  @columns.find_where(column => column is :named(text) and text == name)
+}
+
+// A name that several tables use is one column.
+pub fn Join.add_column(edit self, name: Str) -> ColumnId {
+  claim result < @columns.size and @columns[result] is :named(text) and text == name
+  claim (old @columns).is_prefix_of(@columns) and @described == old @described
+
+  if @find_column(name) is some(column) { return column }
+  @columns.push(:named(name))
+  @columns.size - 1
+}
+
+pub fn Join.add_table(edit self, added: Table) {
+  proved require are_named(added.columns, @columns)
+  claim @described == old @described + [added]
+
+  var numbered = added
+  if added.keys.is_empty() {
+    numbered.columns.push(@columns.size)
+    numbered.keys.push([@columns.size])
+    @columns.push(:row_number)
+  }
+
+  @described.push(added)
+  @tables.push(numbered)
+}
+
+pub spec fn are_named(ids: [ColumnId], columns: [Column]) -> Bool {
+  every id in ids { id < columns.size and columns[id] is :named(_) }
+}
+
+// The tables are the described ones, except that each with no key has one more column, as its key.
+// Nothing else has that column.
+pub spec fn adds_row_numbers(described: [Table], tables: [Table]) -> Bool {
+  described.size == tables.size and every id, each in tables {
+    if described[id].keys.is_empty() {
+      number = row_number_of(each)
+      each.name == described[id].name
+        and each.rows == described[id].rows
+        and each.columns == described[id].columns + [number]
+        and each.keys == [[number]]
+        and not described[id].columns.has(number)
+        and every other in 0..tables.size { other == id or not tables[other].columns.has(number) }
+    } else {
+      each == described[id]
+    }
+  }
+}
+
+pub spec fn row_number_of(numbered: Table) -> ColumnId { numbered.columns.last() else 0 }
 
 // Some of a join's tables, with none of them twice.
 pub spec fn is_selection(ids: [TableId], table_count: Int) -> Bool {

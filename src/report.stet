@@ -176,8 +176,7 @@ fn column_name(join: Join, column: ColumnId) -> Text {
 }
 
 fn repeats_note(join: Join) -> Text {
-  keyless =
-    join.tables.filter(each => each.columns.any(column => join.columns[column] is :row_number))
+  keyless = join.described.filter(each => each.keys.is_empty())
   if keyless.is_empty() { return "" }
   names = keyless.map(each => each.name).join(", ")
   "\n  With no key, rows may repeat in {names}. A `key` or `distinct` may lower the ceilings.\n"
