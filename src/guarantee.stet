@@ -1,11 +1,12 @@
 // The theorem that the command rests on: no data can exceed a ceiling. It's the bound of Atserias,
 // Grohe and Marx, with keys. Nothing here runs. This file says what the theorem means, and
 // proofs/counting.stet says why it's true.
-part proofs/counting
+part proofs/counting, proofs/repeats
 
+import ./analysis { Analysis }
 import ./ceiling { Ceiling, Cover, Lookup, Weight, is_chain, is_cover, is_known, sizes }
 import ./ceiling { weight_on, weighted_product }
-import ./join { ColumnId, Table, TableId }
+import ./join { ColumnId, Table, TableId, adds_row_numbers, row_number_of }
 import ./proofs/inequalities
 import ./root
 
@@ -49,6 +50,14 @@ pub spec fn is_result(rows: [Joined], database: Database, tables: [Table]) -> Bo
     and every joined in rows { is_in_join(joined, database, tables) }
 }
 
+// The data only has to fit the tables as they're described, so one with no key may repeat rows.
+pub proof fn no_data_exceeds_the_whole_join(found: Analysis, database: Database, rows: [Joined]) {
+  require respects(database, found.join.described), is_result(rows, database, found.join.described)
+  claim rows.size <= found.whole.value.floor.value()
+
+  repeats_are_allowed_for(found.join.described, found.whole, database, rows)
+}
+
 pub proof fn no_data_exceeds_a_ceiling(bound: Ceiling, database: Database, rows: [Joined]) {
   require respects(database, bound.tables), is_result(rows, database, bound.tables)
   claim rows.size <= bound.value.floor.value()
@@ -77,4 +86,14 @@ pub proof fn conditions_are_satisfiable(orders: Table, customers: Table) {
   spec database = Database { tables: [[first, second], [Row { values: [0, 7] }]] }
   spec rows = [Joined { row: first, sources: [0, 0] }, Joined { row: second, sources: [1, 0] }]
   claim respects(database, [orders, customers]) and is_result(rows, database, [orders, customers])
+}
+
+// They can be met by rows that repeat, if the table has no key.
+pub proof fn rows_may_repeat(visits: Table) {
+  require visits.rows == 2, visits.columns == [0], visits.keys.is_empty()
+
+  spec row = Row { values: [7] }
+  spec database = Database { tables: [[row, row]] }
+  spec rows = [Joined { row, sources: [0] }, Joined { row, sources: [1] }]
+  claim respects(database, [visits]) and is_result(rows, database, [visits])
 }

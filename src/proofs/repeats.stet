@@ -1,0 +1,121 @@
+// Why a ceiling also holds where tables with no key repeat rows. Write each row's position into its
+// table's row-number column. That data respects the numbered tables, and its join is just as large.
+part of guarantee
+
+proof fn repeats_are_allowed_for(
+  described: [Table],
+  bound: Ceiling,
+  database: Database,
+  rows: [Joined],
+) {
+  require adds_row_numbers(described, bound.tables)
+  require respects(database, described), is_result(rows, database, described)
+  claim rows.size <= bound.value.floor.value()
+
+  numbers = number_columns(described, bound.tables)
+  width = (1 << 56) + 1  // A row of this many values has every possible column.
+  numbered = numbered_database(database, numbers, width)
+  results = rows.map(joined => numbered_result(joined, numbers, width))
+  numbering_respects_keys(described, bound.tables, database, width)
+  prove every joined in rows {
+    is_in_join(numbered_result(joined, numbers, width), numbered, bound.tables)
+  } by {
+    numbering_keeps_result(described, bound.tables, database, joined, width)
+  }
+
+  prove is_result(results, numbered, bound.tables)
+  no_data_exceeds_a_ceiling(bound, numbered, results)
+}
+
+// Each table's row-number column, or -1 if it has none.
+spec fn number_columns(described: [Table], tables: [Table]) -> [Int] {
+  claim result.size == min(described.size, tables.size)
+  claim every id, number in result {
+    number == if described[id].keys.is_empty() { Int(row_number_of(tables[id])) } else { -1 }
+  }
+
+  range_list(0, min(described.size, tables.size)).map(id => {
+    if described[id].keys.is_empty() { Int(row_number_of(tables[id])) } else { -1 }
+  })
+}
+
+// A row has to be padded to make room for its number, so a missing value gets a code of its own.
+spec fn code_at(row: Row, column: Int) -> Int {
+  if row.values.get(column) is some(value) { 2 * value + 1 } else { 0 }
+}
+
+spec fn numbered_row(row: Row, number_column: Int, position: Int, width: Int) -> Row {
+  claim every column in 0..width {
+    result.values.get(column)
+      == if column == number_column { position } else { code_at(row, column) }
+  }
+
+  Row {
+    values: range_list(0, width).map(column => {
+      if column == number_column { position } else { code_at(row, column) }
+    }),
+  }
+}
+
+spec fn numbered_rows(rows: [Row], number_column: Int, width: Int) -> [Row] {
+  claim result.size == rows.size
+  claim every at, row in result { row == numbered_row(rows[at], number_column, at, width) }
+
+  range_list(0, rows.size).map(at => numbered_row(rows[at], number_column, at, width))
+}
+
+spec fn numbered_database(database: Database, numbers: [Int], width: Int) -> Database {
+  claim result.tables.size == database.tables.size
+  claim every id, rows in result.tables {
+    rows == numbered_rows(database.tables[id], numbers.get(id) else -1, width)
+  }
+
+  Database {
+    tables: range_list(0, database.tables.size).map(id => {
+      numbered_rows(database.tables[id], numbers.get(id) else -1, width)
+    }),
+  }
+}
+
+spec fn result_value(joined: Joined, numbers: [Int], column: Int) -> Int {
+  id = numbers.find_where(number => number == column) else return code_at(joined.row, column)
+  joined.sources.get(id) else 0
+}
+
+spec fn numbered_result(joined: Joined, numbers: [Int], width: Int) -> Joined {
+  claim result.sources == joined.sources
+  claim every column in 0..width {
+    result.row.values.get(column) == result_value(joined, numbers, column)
+  }
+
+  values = range_list(0, width).map(column => result_value(joined, numbers, column))
+  Joined { row: Row { values }, sources: joined.sources }
+}
+
+proof fn numbering_respects_keys(
+  described: [Table],
+  tables: [Table],
+  database: Database,
+  width: Int,
+) {
+  require adds_row_numbers(described, tables), respects(database, described), width > 1 << 56
+  claim respects(numbered_database(database, number_columns(described, tables), width), tables)
+}
+
+proof fn numbering_keeps_result(
+  described: [Table],
+  tables: [Table],
+  database: Database,
+  joined: Joined,
+  width: Int,
+) {
+  require adds_row_numbers(described, tables), is_in_join(joined, database, described)
+  require width > 1 << 56
+
+  spec numbers = number_columns(described, tables)
+  claim is_in_join(
+    numbered_result(joined, numbers, width),
+    numbered_database(database, numbers, width),
+    tables,
+  )
+}
