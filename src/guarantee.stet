@@ -3,10 +3,11 @@
 // proofs/counting.stet says why it's true.
 part proofs/counting, proofs/repeats
 
-import ./analysis { Analysis }
+import ./analysis { Analysis, Step }
 import ./ceiling { Ceiling, Cover, Lookup, Weight, is_chain, is_cover, is_known, sizes }
 import ./ceiling { weight_on, weighted_product }
-import ./join { ColumnId, Table, TableId, adds_row_numbers, row_number_of }
+import ./join { ColumnId, Table, TableId, adds_row_numbers, is_selection, row_number_of }
+import ./orders
 import ./proofs/inequalities
 import ./root
 
@@ -56,6 +57,41 @@ pub proof fn no_data_exceeds_the_whole_join(found: Analysis, database: Database,
   claim rows.size <= found.whole.value.floor.value()
 
   repeats_are_allowed_for(found.join.described, found.whole, database, rows)
+}
+
+// The same for each step in the report, where the data is that of the tables joined so far.
+pub proof fn no_data_exceeds_a_step(
+  found: Analysis,
+  step: Step,
+  database: Database,
+  rows: [Joined],
+) {
+  spec tables = selected(found.join.described, step.joined.sorted())
+
+  require is_reported(step, found)
+  require respects(database, tables), is_result(rows, database, tables)
+
+  claim rows.size <= step.ceiling.value.floor.value()
+
+  reported_step_is_about_its_tables(step, found)
+  selection_keeps_row_numbers(found.join.described, found.join.tables, step.joined.sorted())
+  prove step.ceiling.tables == selected(found.join.tables, step.joined.sorted())
+  repeats_are_allowed_for(tables, step.ceiling, database, rows)
+}
+
+pub spec fn is_reported(step: Step, found: Analysis) -> Bool {
+  found.recommended.steps.has(step)
+    or found.asked.any(plan => plan.steps.has(step))
+    or (found.as_listed is some(plan) and plan.steps.has(step))
+    or found.risky_openings.has(step)
+}
+
+pub spec fn selected(tables: [Table], ids: [TableId]) -> [Table] {
+  claim if ids.all(id => id < tables.size) {
+    result.size == ids.size and every at, id in ids { result[at] == tables[id] }
+  }
+
+  ids.filter_map(id => tables.get(id))
 }
 
 pub proof fn no_data_exceeds_a_ceiling(bound: Ceiling, database: Database, rows: [Joined]) {

@@ -119,3 +119,17 @@ proof fn numbering_keeps_result(
     tables,
   )
 }
+
+// A table that was joined twice would share its row numbers with itself.
+proof fn selection_keeps_row_numbers(described: [Table], tables: [Table], ids: [TableId]) {
+  require adds_row_numbers(described, tables), is_selection(ids, tables.size)
+  claim adds_row_numbers(selected(described, ids), selected(tables, ids))
+}
+
+proof fn reported_step_is_about_its_tables(step: Step, found: Analysis) {
+  require is_reported(step, found)
+  claim is_selection(step.joined.sorted(), found.join.tables.size)
+  claim orders.is_about(step.ceiling, found.join.tables, step.joined)
+
+  prove is_selection(step.joined, found.join.tables.size)
+}
