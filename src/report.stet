@@ -5,6 +5,7 @@ import ./analysis { Analysis, Plan, Step }
 import ./ceiling { Ceiling }
 import ./join { ColumnId, Join, TableId }
 import ./orders
+import ./reasons
 
 // With `explains`, it accounts for the columns of every step, and not only of the whole join.
 pub fn render(found: Analysis, explains: Bool) -> Text {
@@ -106,11 +107,15 @@ fn names_of(join: Join, ids: [TableId]) -> List<Text> { ids.map(id => join.table
 // Lists the weights that aren't 0.
 fn weights_text(bound: Ceiling) -> Text {
   var terms = List<Text>()
-  for id, each in bound.tables {
-    if bound.cover.weights[id].numerator > 0 { terms.push("{each.name} {weight_text(bound, id)}") }
+  for id, weight in bound.cover.weights {
+    if weight.numerator > 0 { terms.push(named_weight(bound, id)) }
   }
 
   terms.join(", ")
+}
+
+fn named_weight(bound: Ceiling, id: TableId) -> Text {
+  "{bound.tables[id].name} {weight_text(bound, id)}"
 }
 
 fn count_text(bound: Ceiling) -> Text { bound.value.floor.decimal().with_commas() }
@@ -134,38 +139,25 @@ fn column_table(join: Join, bound: Ceiling) -> Text {
     holders =
       bound.tables.filter_map(each => if each.columns.has(column) { each.name } else { none })
     if holders.is_empty() { continue }
-    rows.push([column_name(join, column), holders.join(", "), reason_for(join, bound, column)])
+    rows.push([column_name(join, column), holders.join(", "), reason_text(join, bound, column)])
   }
 
   indented_table(rows, [])
 }
 
-fn reason_for(join: Join, bound: Ceiling, column: ColumnId) -> Text {
-  if bound.cover.covered.has(column) { return "covered: {weights_on(bound, column).join(" + ")}" }
-
-  lookup = bound.cover.lookups.first_where(each => bound.tables[each.table_id].columns.has(column))
-    else panic("a cover looks up every table")
-  found = bound.tables[lookup.table_id]
-  key = found.keys[lookup.key_index].map(each => column_name(join, each))
-  "determined by the key ({key.join(", ")}) of {found.name}"
-}
-
-// The weights that count toward a column. Those of tables that only determine it are shown if the
-// others fall short.
-fn weights_on(bound: Ceiling, column: ColumnId) -> List<Text> {
-  var own = List<Text>(), through_keys = List<Text>(), own_total = 0
-  for id, each in bound.tables {
-    weight = bound.cover.weights[id]
-    if weight.numerator == 0 { continue }
-    if each.columns.has(column) {
-      own.push("{each.name} {weight_text(bound, id)}")
-      own_total += weight.numerator
-    } else if ceiling.is_known(bound.tables, each.columns, weight.lookups, column) {
-      through_keys.push("{each.name} {weight_text(bound, id)} (through keys)")
+fn reason_text(join: Join, bound: Ceiling, column: ColumnId) -> Text {
+  match reasons.reason_for(bound, column) {
+    :covered(coverage) => {
+      terms = coverage.holders.map(id => named_weight(bound, id))
+        + coverage.through_keys.map(id => "{named_weight(bound, id)} (through keys)")
+      "covered: {terms.join(" + ")}"
+    }
+    :determined(lookup) => {
+      found = bound.tables[lookup.table_id]
+      key = found.keys[lookup.key_index].map(each => column_name(join, each))
+      "determined by the key ({key.join(", ")}) of {found.name}"
     }
   }
-
-  if own_total >= bound.cover.denominator { own } else { own + through_keys }
 }
 
 fn column_name(join: Join, column: ColumnId) -> Text {
