@@ -24,6 +24,7 @@
   then a step that isn't a cross product, then the smaller ceiling. So another order may have
   smaller ceilings at the steps that aren't the largest.
 - The list of first steps that could balloon leaves out cross products.
+- Orders are compared before rounding, so one can lose to another that prints the same ceiling.
 - Ballooning is judged by the printed ceilings, which are rounded down.
 - If a step has an empty table, its ceiling is 0, and every weight is shown as 1.
 - Names are made of letters, digits, `_`, `.` and `$`, and their case matters.

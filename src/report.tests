@@ -114,6 +114,19 @@ test "a step balloons only above the largest table, and above the whole join" {
     .contains("balloon")
 }
 
+test "an order that's worse by less than a row isn't called the lowest" {
+  // Her third step's ceiling is 3^(5/2), which is about 15.6, and the whole join's is exactly 15.
+  expect full_report("""
+    table r 3 rows (a, b) distinct
+    table s 3 rows (b, c) distinct
+    table t 3 rows (a, c) distinct
+    table u 3 rows (d) distinct
+    table v 5 rows (c, d) distinct
+    order r, s, t, u, v
+    """)
+    .contains("r, s, t, u, v\nIts largest ceiling is 15 rows, where the recommended order's is 15.")
+}
+
 test "with no order to check, it checks the order of the description, unless that's recommended" {
   expect full_report(triangle(1_000, 30, 30)).contains("The order as listed: r, s, t\n")
   expect not full_report(triangle(30, 30, 1_000)).contains("as listed")
