@@ -136,7 +136,6 @@ fn risky_openings(tables: [Table], whole: Ceiling) -> List<Step> {
 
   var risky = List<Step>()
   for first in 0..tables.size {
-    invariant every step in risky { is_risky_opening(step, tables, whole) }
     invariant misses_no_risk(risky, tables, whole, first)
 
     for second in first + 1..tables.size {
@@ -184,7 +183,6 @@ pub fn Plan.peak(self) -> read Step {
 
   var highest: Size = 0
   for at, step in @steps {
-    invariant highest < @steps.size
     invariant every earlier in @steps[..at] {
       is_at_most(earlier.ceiling.value, @steps[highest].ceiling.value)
     }

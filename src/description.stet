@@ -5,7 +5,7 @@
 //     order visits, orders
 import scan { Scanner }
 import unicode
-import ./join { ColumnId, Join, RowCount, Table, TableId, are_named, is_order }
+import ./join { ColumnId, Join, RowCount, Table, TableId, is_order }
 
 pub type Description { pub readonly join: Join, pub readonly orders: List<List<TableId>> }
   claim every order in @orders { is_order(order, @join.tables.size) }
@@ -58,11 +58,7 @@ fn read_table(edit scanner: Scanner, edit join: Join) {
 
   rows = read_size(edit scanner)
   var columns = List<ColumnId>()
-  for column in read_column_list(edit scanner) {
-    invariant are_named(columns, join.columns)
-
-    columns.push(join.add_column(column.text))
-  }
+  for column in read_column_list(edit scanner) { columns.push(join.add_column(column.text)) }
 
   keys = read_keys(edit scanner, join, name, columns)
   join.add_table(Table { name: name.text, rows, columns, keys })
@@ -120,8 +116,6 @@ fn read_names(edit scanner: Scanner, kind: Str) -> List<Name> {
 
   var names = List<Name>()
   loop {
-    invariant names.all_distinct(each => each.text)
-
     name = read_name(edit scanner, kind)
     if names.any(other => other.text == name.text) {
       fail scanner.error_at(name.offset, "{name.text} is listed twice")

@@ -74,8 +74,9 @@ pub proof fn no_data_exceeds_a_step(
   claim rows.size <= step.ceiling.value.floor.value()
 
   reported_step_is_about_its_tables(step, found)
+
+  // No table is in a step twice, so each still has its row numbers to itself.
   selection_keeps_row_numbers(found.join.described, found.join.tables, step.joined.sorted())
-  prove step.ceiling.tables == selected(found.join.tables, step.joined.sorted())
   repeats_are_allowed_for(tables, step.ceiling, database, rows)
 }
 

@@ -21,9 +21,7 @@ pub spec fn is_about(bound: Ceiling, tables: [Table], joined: [TableId]) -> Bool
 pub fn as_listed(tables: [Table]) -> List<TableId> {
   claim is_order(result, tables.size) and every at, id in result { id == at }
 
-  ids = List.filled_by(tables.size, id => TableId(id))
-  proof join.full_selection_is_order(ids, tables.size)
-  ids
+  List.filled_by(tables.size, id => TableId(id))
 }
 
 // The start of an order.
@@ -49,8 +47,6 @@ pub fn recommend(tables: [Table], whole: Root) -> List<TableId> {
     invariant every prefix in frontier.items() { is_selection(prefix.order, tables.size) }
 
     for first in 0..second {
-      invariant every prefix in frontier.items() { is_selection(prefix.order, tables.size) }
-
       frontier.push(extended(tables, [first], second, least_peak), is_more_promising)
     }
   }
@@ -61,8 +57,6 @@ pub fn recommend(tables: [Table], whole: Root) -> List<TableId> {
     proof join.full_selection_is_order(prefix.order, tables.size)
     if prefix.order.size == tables.size { return prefix.order }
     for next in worth_joining(tables, all_ids, core, prefix.order) {
-      invariant every each in frontier.items() { is_selection(each.order, tables.size) }
-
       // Peaks only rise, so the first way that's found to a set of tables is as good as any.
       if not seen.add(((copy prefix.order) + [next]).sorted()) { continue }
       frontier.push(extended(tables, prefix.order, next, prefix.peak), is_more_promising)

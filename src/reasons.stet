@@ -75,8 +75,6 @@ fn coverage_of(bound: Ceiling, column: ColumnId) -> Coverage {
 
   var holders = List<TableId>(), through_keys = List<TableId>(), holders_total = 0
   for id, each in bound.tables {
-    invariant are_contributors(holders, bound, column, true)
-    invariant are_contributors(through_keys, bound, column, false)
     invariant holders.all(other => other < id) and through_keys.all(other => other < id)
     invariant holders_total == total_numerator(holders, bound)
     invariant holders_total + total_numerator(through_keys, bound)

@@ -99,14 +99,12 @@ pub proof fn order_is_transitive(a: Root, b: Root, c: Root) {
     // Raise all three roots to the product of their degrees.
     raise_both(a.radicand.value(), b.degree, b.radicand.value(), a.degree, c.degree)
     raise_both(b.radicand.value(), c.degree, c.radicand.value(), b.degree, a.degree)
-    power_grows_with_base(0, c.radicand.value(), a.degree)
     power_keeps_order(
       c.radicand.value().power(a.degree),
       a.radicand.value().power(c.degree),
       b.degree,
     )
     power_of_power(b.radicand.value(), a.degree, c.degree)
-    power_of_power(b.radicand.value(), c.degree, a.degree)
   }
 }
 
@@ -114,10 +112,6 @@ proof fn raise_both(low: Int, m: Int, high: Int, n: Int, k: Int) {
   require low >= 0, m >= 0, n >= 0, k >= 0, low.power(m) <= high.power(n)
   claim low.power(k).power(m) <= high.power(k).power(n)
 
-  power_grows_with_base(0, low, m)
   power_grows_with_base(low.power(m), high.power(n), k)
   power_of_power(low, m, k)
-  power_of_power(low, k, m)
-  power_of_power(high, n, k)
-  power_of_power(high, k, n)
 }

@@ -23,7 +23,6 @@ proof fn repeats_are_allowed_for(
     numbering_keeps_result(described, bound.tables, database, joined, width)
   }
 
-  prove is_result(results, numbered, bound.tables)
   no_data_exceeds_a_ceiling(bound, numbered, results)
 }
 
@@ -120,7 +119,6 @@ proof fn numbering_keeps_result(
   )
 }
 
-// A table that was joined twice would share its row numbers with itself.
 proof fn selection_keeps_row_numbers(described: [Table], tables: [Table], ids: [TableId]) {
   require adds_row_numbers(described, tables), is_selection(ids, tables.size)
   claim adds_row_numbers(selected(described, ids), selected(tables, ids))
