@@ -58,27 +58,45 @@ A ceiling is a worst case, and not an estimate. With keys of several columns, it
 any data can reach.
 
 The exit code is 0 for a report, even with flags, 1 for a mistake in the description, 2 for a wrong
-option or a file that can't be read, 3 if output was lost, and 4 if an exponent would pass 2^31.
+option or a file that can't be read, 3 if output was lost, and 141 if its reader closed the pipe.
+It's 4 if the search for weights meets an exponent above 2^31. That can happen on the way to simple
+weights too, as it does for 31 separate triangles.
 
 ## What you can rely on
+The proofs start from the tables and orders as they were read, and stop at the numbers and reasons
+that the report is written from. They don't say that a run finishes.
+
 **Proved**
-- No data that respects a step's sizes and keys gives that step more rows than its ceiling.
-  src/guarantee.stet states this in terms of rows, for inner joins on equal columns.
+- No data that respects the sizes and keys gives the whole join, or any step in the report, more
+  rows than its ceiling, even if the tables with no key repeat rows. src/guarantee.stet states this
+  in terms of rows, for inner joins on equal columns.
 - Each ceiling is exactly the sizes raised to its weights, rounded down.
 - Comparing two ceilings gives the same answer as comparing their integer powers.
+- Where a column is called covered, the listed weights count toward it and add up to at least 1.
+  Where it's called determined, the key is a real one, of a table that has the column, and such
+  reasons never go in a circle.
+- Every order in the report, including the recommended one, names each table once, and each of its
+  steps has a ceiling for the tables joined so far. Every `order` line is reported on.
+- An order's largest ceiling is that of one of its steps, and none of its steps has a higher one.
 - The test for ballooning passes exactly when a step's ceiling is above every table's size and the
-  whole join's ceiling.
+  whole join's ceiling. The list of first steps has all the pairs of tables that share a column and
+  pass that test, and no others.
 
 **Checked on every run:** a ceiling's weights cover every column in full, or leave it to a key. The
-program would stop before it printed one that didn't. The first proof rests on this check, and so
-doesn't trust the search for weights.
+program would stop before it printed one that didn't. The proofs about rows and reasons rest on this
+check, and so don't trust the search for weights.
 
 **Only tested**
-- Reading the description, which includes allowing for repeated rows, and writing the report.
-  Printed reports are checked against rows that SQLite joins.
-- That no other weights give a lower ceiling, and no other order a lower largest ceiling. Both are
-  compared with trying everything, on small joins. On its way to the weights, the search uses
+- That no other weights give a lower ceiling. Random joins of up to eight tables are compared with a
+  model that tries every candidate (src/model.tests). On its way to the weights, the search uses
   logarithms where the answer is far from a tie, and integer powers otherwise.
+- That no other order has a lower largest ceiling, which "no order's is lower" and "Like every
+  order" both rely on. Every order of up to seven tables is tried, with the model's ceilings.
+- Reading the description, and naming the line of a mistake.
+- Writing the report, which includes placing each `!` and listing the worst first step first. Random
+  reports are read back: their weights and reasons are checked against the description, their flags
+  against the model, and their ceilings against rows that SQLite joins.
+- The exit codes.
 
 **Time.** Typical joins of 40 tables take under a second, and so does a fact table with 200 lookups.
 But the searches are exact, and exponential at worst. A cycle among 20 tables that was built to
