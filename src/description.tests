@@ -50,6 +50,24 @@ test "a line may end with LF, CR LF or CR" {
   expect error_in((lines + ["order r"]).join(line_end)) == "3:7: this order leaves out s"
 }
 
+test "a name can't run into a comment" {
+  // Read as a comment, this would make `order` a key by itself.
+  expect error_in("""
+    table lines 100 rows (
+      order#, line#
+    ) key (
+      order#, line#
+    )
+    """)
+    == "2:8: a name can't contain #, so put a space before a comment"
+  expect error_in("table r 5 rows (a)# fine\ntable s 5 rows (a) distinct# fine") == "no error"
+}
+
+test "a comment can't hold another kind of line break" {
+  expect error_in("table r 5 rows (a) # first\u{2028}table s 7 rows (b)")
+    == "1:27: a line has to end with LF, CR LF or CR"
+}
+
 test "any size reads back" (rows: RowCount) {
   expect parse("table r {each("{rows}", rows.with_commas())} rows (a)").join.tables[0].rows == rows
 }
