@@ -68,6 +68,53 @@ test "a comment can't hold another kind of line break" {
     == "1:27: a line has to end with LF, CR LF or CR"
 }
 
+// Writes each word on a line of its own, with a comment, which lets a misread word hide the most.
+fn spread_out(tables: [Table], name_of: fn(ColumnId) -> Text, line_end: Str) -> Text {
+  var words = List<Text>()
+  for each in tables {
+    words.append(["table", each.name, "{each.rows}", "rows"])
+    for at, columns in [each.columns] + each.keys {
+      if at > 0 { words.push("key") }
+      words.append(["(", columns.map(column => name_of(column)).join(", "), ")"])
+    }
+  }
+
+  words.map(word => "{word} # note{line_end}").join("")
+}
+
+test "whatever is in a name, it's read as written or refused" (seed: u32) {
+  var rng = random.new(seed)
+  tables = parse(samples.random_description(edit rng, 3)).join.described
+  for byte in u8('!')..=u8('~') {
+    name_of_first = "c0{Char(byte)}"
+    text = spread_out(tables, id => if id == 0 { name_of_first } else { "c{id}" }, "\n")
+    join = parse(text).join catch _ {
+      expect not byte.is_letter() and not byte.is_digit() and not "_.$".has(byte)
+      continue
+    }
+
+    expect join.columns[0] == :named(name_of_first) and join.described == tables
+  }
+}
+
+test "whatever ends a line, no comment hides the next one" (seed: u32) {
+  var rng = random.new(seed)
+  tables = parse(samples.random_description(edit rng, 3)).join.described
+
+  // All that Unicode counts as a line break.
+  for line_end in ["\n", "\r\n", "\r", "\u{b}", "\u{c}", "\u{85}", "\u{2028}", "\u{2029}"] {
+    text = spread_out(tables[..1], id => "c{id}", "\n")
+      + "# note{line_end}"
+      + spread_out(tables[1..], id => "c{id}", line_end)
+    join = parse(text).join catch _ {
+      expect not line_end.has('\n') and not line_end.has('\r')
+      continue
+    }
+
+    expect join.described == tables
+  }
+}
+
 test "any size reads back" (rows: RowCount) {
   expect parse("table r {each("{rows}", rows.with_commas())} rows (a)").join.tables[0].rows == rows
 }
