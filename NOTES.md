@@ -32,4 +32,6 @@
 - An `order` line has to name every table once.
 - An error points at the first thing that can't be read. So if the end of a line is missing, such as
   a `)`, it points at the next word, or at the end of the file.
-- Line breaks don't matter, except that they end a `#` comment. LF, CR LF and CR all count.
+- Line breaks don't matter, except that they end a `#` comment. LF, CR LF and CR all count. Any
+  other kind in a comment, such as a form feed or U+2028, is a mistake.
+- A `#` that touches the end of a name is a mistake, and doesn't start a comment.

@@ -19,7 +19,9 @@ const comments = scan.Comments { line: "#" }
 pub fn parse(input: [u8]) -> Description {
   // The scanner only knows LF, so a comment that ends with a lone CR would hide the next lines.
   lines = (input.strip_prefix("\u{feff}") else input).replace("\r\n", "\n").replace("\r", "\n")
-  var scanner = scan.new(as_text(lines), comments)
+  text = as_text(lines)
+  check_comments(text)
+  var scanner = scan.new(text, comments)
   var join = Join(), orders = List<List<Name>>()
   while scanner.skip_to_token() is not none {
     invariant every names in orders { names.all_distinct(name => name.text) }
@@ -48,6 +50,23 @@ fn as_text(input: [u8]) -> Str {
   while input.decode_char(valid_size) is some((_, size)) { valid_size += size }
   valid = input[..valid_size].utf8_lossy()
   fail scan.new(valid).error_at(valid_size, "this isn't UTF-8 text")
+}
+
+// Some editors show these as the end of a line and others don't, so it's unclear whether what
+// follows one is still a comment.
+fn is_rare_line_break(c: Char) -> Bool {
+  c is '\u{b}' | '\u{c}' | '\u{85}' | '\u{2028}' | '\u{2029}'
+}
+
+fn check_comments(text: Str) {
+  var scanner = scan.new(text)
+  while not scanner.is_at_end() {
+    _ = scanner.eat_until('#')
+    _ = scanner.eat_chars_while(c => c != '\n' and not is_rare_line_break(c))
+    if scanner.peek() is some(c) and c != '\n' {
+      fail scanner.error("a line has to end with LF, CR LF or CR")
+    }
+  }
 }
 
 fn read_table(edit scanner: Scanner, edit join: Join) {
@@ -131,6 +150,12 @@ fn read_name(edit scanner: Scanner, kind: Str) -> Name {
   offset = scanner.offset()
   text = scanner.eat_chars_while(is_name_char)
   if text.is_empty() { fail scanner.error("expected the name of a {kind}") }
+
+  // Oracle allows a name such as line#, and reading it as a comment would shorten a key.
+  if scanner.peek() == '#' {
+    fail scanner.error("a name can't contain #, so put a space before a comment")
+  }
+
   Name { text, offset }
 }
 
