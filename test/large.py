@@ -8,10 +8,14 @@ def table(name, rows, columns, keys="distinct"):
     return f"table {name} {rows} rows ({', '.join(columns)}) {keys}\n"
 
 
-def expect_ceiling(tables, ceiling):
-    report = subprocess.check_output(
-        [os.environ["PROGRAM"]], input="".join(tables), encoding="utf-8", timeout=120
+def report_on(tables, seconds=120):
+    return subprocess.check_output(
+        [os.environ["PROGRAM"]], input="".join(tables), encoding="utf-8", timeout=seconds
     )
+
+
+def expect_ceiling(tables, ceiling):
+    report = report_on(tables)
     assert report.startswith(f"The join has at most {ceiling:,} rows"), report[:200]
     assert "Recommended order" in report
 
@@ -37,4 +41,19 @@ expect_ceiling(
 # Twenty tables of 100 columns, all of which are in their keys.
 expect_ceiling(
     [table(f"t{i}", 1000, ["shared"] + [f"c{i}_{j}" for j in range(99)]) for i in range(20)], 10**60
+)
+
+# Four fact tables that share 21 dimensions, whose cross products are too many to try.
+dimension_sizes = [383, 151, 13, 25091, 3, 578, 34861, 7, 986, 1883, 4]
+dimension_sizes += [160, 4630, 342, 5791, 16, 37, 9, 600, 45418, 1435]
+facts = [
+    (434_629_865, [0, 4, 5, 6, 8, 11, 12, 13, 14, 15, 16, 18, 20]),
+    (1_796_841, [0, 1, 4, 5, 8, 9, 11, 13, 15, 16, 17, 18, 20]),
+    (986_036_092, [2, 6, 7, 9, 10, 13, 14, 17, 18, 19]),
+    (908_270_025, [0, 3, 4, 6, 7, 11, 13, 15, 19]),
+]
+assert "is 74,855,315,835,059,147,355,719 rows, and no order's is lower" in report_on(
+    [table(f"d{i}", rows, [f"k{i}"], f"key (k{i})") for i, rows in enumerate(dimension_sizes)]
+    + [table(f"f{i}", rows, [f"k{j}" for j in ids]) for i, (rows, ids) in enumerate(facts)],
+    seconds=15,
 )
