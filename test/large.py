@@ -1,6 +1,7 @@
 #!/usr/bin/env python3
-"""Runs large joins, whose ceilings are known, through the built program."""
+"""Runs large joins through the built program: some with known ceilings, and random warehouses."""
 import os
+import random
 import subprocess
 
 
@@ -57,3 +58,34 @@ assert "is 74,855,315,835,059,147,355,719 rows, and no order's is lower" in repo
     + [table(f"f{i}", rows, [f"k{j}" for j in ids]) for i, (rows, ids) in enumerate(facts)],
     seconds=15,
 )
+
+
+def random_warehouse(rng, table_count):
+    """Fact tables that share dimensions, some of which have a twin or a lookup of their own."""
+    fact_count, dimensions, tables = rng.randint(2, 6), {}, []
+    for i in range(table_count - fact_count):
+        rows, column = int(10 ** rng.uniform(0.5, 5)), f"k{i}"
+        kind = rng.choices(["dimension", "twin", "lookup"], [8, 1, 1])[0] if i >= 6 else "dimension"
+        if kind == "dimension":
+            dimensions[column] = (rows, [column])
+            continue
+        parent = rng.choice(list(dimensions))
+        if kind == "twin":
+            column = parent
+        else:
+            dimensions[parent][1].append(column)
+        tables.append(table(f"t{i}", rows, [column], f"key ({column})"))
+
+    for key, (rows, columns) in dimensions.items():
+        tables.append(table(f"by_{key}", rows, columns, f"key ({key})"))
+    for i in range(fact_count):
+        columns = [k for j, k in enumerate(dimensions) if j % fact_count == i or rng.random() < 0.3]
+        keys = rng.choices(["distinct", f"key ({', '.join(columns[:4])})", ""], [8, 1, 1])[0]
+        tables.append(table(f"f{i}", int(10 ** rng.uniform(6, 9)), columns, keys))
+    return rng.sample(tables, len(tables))
+
+
+# The slowest takes about a second, so the limit only catches a search that has gone exponential.
+for seed in range(60):
+    warehouse = random_warehouse(random.Random(seed), 25 + seed % 16)
+    assert "Recommended order" in report_on(warehouse, seconds=30), seed
