@@ -42,7 +42,7 @@ pub fn recommend(tables: [Table], whole: Root) -> List<TableId> {
 
   var frontier = Heap<Prefix>(), seen = Set<List<TableId>>()
   least_peak = unavoidable_peak(tables, all_ids, whole)
-  core = core_of(tables, all_ids)
+  core = Core(tables, all_ids)
   for second in all_ids {
     invariant every prefix in frontier.items() { is_selection(prefix.order, tables.size) }
 
@@ -96,7 +96,7 @@ fn extended(tables: [Table], order: [TableId], next: TableId, peak: Root) -> Pre
 fn worth_joining(
   tables: [Table],
   all_ids: [TableId],
-  core: [TableId],
+  core: Core,
   order: [TableId],
 ) -> List<TableId> {
   claim every id in result { all_ids.has(id) and not order.has(id) }
@@ -109,28 +109,92 @@ fn worth_joining(
   })
 
   if lookups.min_by(id => tables[id].rows) is some(smallest) { return [smallest] }
-  if core.all(id => order.has(id)) { return remaining }
 
-  // The others could all wait for the core, but those that share a column may avoid a cross
-  // product.
-  remaining.filter(id => core.has(id) or not is_cross_product(tables, order, id))
+  if core.others.all(id => order.has(id)) { return remaining }
+
+  // A table that shares a column may avoid a cross product, so it's tried too, unless the order has
+  // just taken one for the sake of a key.
+  waiting = core.waiting(tables, order)
+  needed = core.next_tables(tables, order, waiting.map(each => each.column))
+  is_committed = waiting.any(each => was_crossed(tables, order, each.id))
+  remaining.filter(id => {
+    needed.has(id) or not (is_committed or is_cross_product(tables, order, id))
+  })
+}
+
+// Whether the step that brought in the table was a cross product. The first step brings in two.
+fn was_crossed(tables: [Table], order: [TableId], id: TableId) -> Bool {
+  at = max(order.find(id) else panic("the table is in the order"), 1)
+  is_cross_product(tables, order[..at], order[at])
 }
 
 // A table can only lower a ceiling if it's empty, or has a column in another table's key. Any other
 // table may as well come last. The core is what's left once those are set aside, one after another.
-fn core_of(tables: [Table], all_ids: [TableId]) -> List<TableId> {
-  var core = copy all_ids
-  while core.find_where(id => not may_lower_a_ceiling(tables, core, id)) is some(at) {
-    _ = core.remove(at)
+type Core {
+  dimensions: List<Dimension>,  // smallest first
+  others: List<TableId>,
+}
+
+// A table that the rest of the core only ever looks up, by one column. Joined before any table that
+// has the column, it multiplies the ceiling by its size. That only pays if it and other dimensions
+// complete a table's key, so that the table becomes a lookup. Otherwise it may as well come later.
+type Dimension { id: TableId, column: ColumnId }
+
+fn Core.new(tables: [Table], all_ids: [TableId]) -> Core {
+  var ids = copy all_ids
+  while ids.find_where(id => not may_lower_a_ceiling(tables, ids, id)) is some(at) {
+    _ = ids.remove(at)
   }
 
-  core
+  dimensions = ids.filter_map(id => as_dimension(tables, ids, id))
+  Core {
+    dimensions: dimensions.sorted_by(each => tables[each.id].rows),
+    others: ids.filter(id => not dimensions.any(each => each.id == id)),
+  }
 }
 
 fn may_lower_a_ceiling(tables: [Table], among: [TableId], id: TableId) -> Bool {
   tables[id].rows == 0 or among.any(other => {
     other != id and tables[other].keys.any(key => key.any(column => tables[id].columns.has(column)))
   })
+}
+
+fn as_dimension(tables: [Table], among: [TableId], id: TableId) -> Dimension? {
+  others = among.filter(other => other != id)
+  [column] = tables[id].columns.filter(each => has_column(tables, others, each)) else return none
+  if tables[id].rows == 0 or not tables[id].keys.has([column]) { return none }
+  Dimension { id, column }
+}
+
+// The dimensions that have been joined ahead of every other table with their column.
+fn Core.waiting(self, tables: [Table], order: [TableId]) -> List<Dimension> {
+  joined = @others.filter(id => order.has(id))
+  @dimensions.filter(each => order.has(each.id) and not has_column(tables, joined, each.column))
+}
+
+// The tables that have all the waiting columns, and a dimension toward each of their keys.
+fn Core.next_tables(self, tables: [Table], order: [TableId], waiting: [ColumnId]) -> List<TableId> {
+  targets = @others.filter(id => {
+    not order.has(id) and waiting.all(column => tables[id].columns.has(column))
+  })
+
+  keys = targets.flat_map(id => tables[id].keys)
+  keys.filter_map(key => @next_dimension(tables, order, waiting, key)) + targets
+}
+
+// The smallest dimension for a column that the key still lacks, if dimensions can complete the key
+// and it needs all those that are waiting.
+fn Core.next_dimension(
+  self,
+  tables: [Table],
+  order: [TableId],
+  waiting: [ColumnId],
+  key: [ColumnId],
+) -> TableId? {
+  if not waiting.all(column => key.has(column)) { return none }
+  missing = key.filter(column => not has_column(tables, order, column))
+  if not missing.all(column => @dimensions.any(each => each.column == column)) { return none }
+  @dimensions.first_where(each => missing.has(each.column))?.id
 }
 
 // Only the peak decides which order wins. The rest breaks ties: finish what's been started, avoid a

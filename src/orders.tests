@@ -1,6 +1,6 @@
 import random
 import ./model
-import ./samples { random_description, tables_in, tangled_description }
+import ./samples { random_description, tables_in, tangled_description, warehouse_description }
 
 fn recommended(tables: [Table]) -> List<TableId> {
   recommend(tables, covers.lowest_ceiling(tables).value)
@@ -23,6 +23,25 @@ test "a cross product is recommended only where it pays" {
     """
   expect recommended(tables_in(sales + " key (day, shop)")) == [0, 1, 2]
   expect recommended(tables_in(sales + " distinct")) == [0, 2, 1]
+}
+
+test "a key is completed by the smallest table for each of its columns" {
+  var text = "table facts 1,000,000 rows (a, b, c) distinct\n"
+  for column in ["a", "b", "c"] {
+    text.add("table many_{column} 50 rows ({column}) distinct\n")
+    text.add("table few_{column} 2 rows ({column}) distinct\n")
+  }
+
+  expect_lowest_peak(tables_in(text))
+}
+
+test "or by tables that each bring two of them" {
+  expect_lowest_peak(tables_in("""
+    table facts 1,000,000 rows (a, b, c, d, e, f) distinct
+    table r 2 rows (a, b) key (a)
+    table s 2 rows (c, d) key (c)
+    table t 2 rows (e, f) key (e)
+    """))
 }
 
 test "one table or two have only one order" {
@@ -49,6 +68,30 @@ test "nor when tables hang off a triangle" (seed: u32) {
 test "nor when the orders are close, and the weights are fractions" (seed: u32) {
   var rng = random.new(seed)
   expect_lowest_peak(tables_in(tangled_description(edit rng, 5 + Int(seed % 3))))
+}
+
+test "nor in a warehouse" (seed: u32) {
+  var rng = random.new(seed)
+  expect_lowest_peak(tables_in(warehouse_description(edit rng, 5 + Int(seed % 3))))
+}
+
+// The model's ceilings are too slow for this many, so only the search for an order is on trial.
+test "nor in a warehouse where only the right cross products reach the lowest peak" {
+  set_time_limit(120s)
+  var rng = random.new(1)
+  for _ in 0..150 {
+    tables = tables_in(warehouse_description(edit rng, 9))
+    var ceilings = Map<List<TableId>, model.Value>()
+    for bits in 0..1 << tables.size {
+      joined = as_listed(tables).filter(id => ((bits >> id) & 1) == 1)
+      if joined.size >= 2 {
+        ceilings[joined] = model.value_of(ceiling_after(tables, joined).value)
+      }
+    }
+
+    peak = model.peak_of(ceilings, recommended(tables))
+    expect not model.can_stay_below(ceilings, tables.size, peak)
+  }
 }
 
 test "forty small lookups don't make the search try their cross products" {

@@ -60,7 +60,32 @@ pub fn tangled_description(edit rng: Rng, table_count: Int) -> Text {
   text
 }
 
-// One of the two kinds above.
+// Fact tables and their dimensions, which are small enough that cross products often pay. Some
+// tables only look like dimensions, since they lack the key or share a second column.
+pub fn warehouse_description(edit rng: Rng, table_count: Int) -> Text {
+  fact_count = 2 + rng.below(2)
+  var text = ""
+  for id in 0..table_count {
+    if id < fact_count {
+      columns = rng.sample(column_names, 2 + rng.below(3))
+      text.add("table t{id} {100 + rng.below(2_000)} rows ({columns.join(", ")}) distinct")
+      for _ in 0..rng.below(3) {
+        text.add(" key ({rng.sample(columns, min(columns.size, 2 + rng.below(2))).join(", ")})")
+      }
+    } else {
+      column = column_names[if rng.chance(0.8) { id % 6 } else { rng.below(6) }]
+      extra = if rng.chance(0.15) { ", region" } else { "" }
+      key = if rng.chance(0.9) { " key ({column})" } else { "" }
+      text.add("table t{id} {1 + rng.below(20)} rows ({column}{extra}){key}")
+    }
+
+    text.add("\n")
+  }
+
+  text
+}
+
+// A random description or a tangled one.
 pub fn any_description(edit rng: Rng, table_count: Int) -> Text {
   if rng.chance(0.5) { return tangled_description(edit rng, table_count) }
   random_description(edit rng, table_count)
