@@ -53,6 +53,17 @@ test "an empty table empties the join" {
   expect ceiling_of("table r 0 rows (a) table s 5 rows (b)") == "0"
 }
 
+test "thirty-one triangles all get halves" {
+  var text = ""
+  for at in 0..31 {
+    for (a, b) in [("a", "b"), ("b", "c"), ("a", "c")] {
+      text.add("table {a}{b}{at} 100 rows ({a}{at}, {b}{at}) distinct\n")
+    }
+  }
+
+  expect ceiling_of(text) == "1" + "000".repeat(31)
+}
+
 test "no weights give a lower ceiling" (seed: u32) {
   var rng = random.new(seed)
   expect_lowest(tables_in(random_description(edit rng, 4)))
