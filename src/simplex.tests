@@ -1,3 +1,5 @@
+import random
+
 // Each column is given as the list of its holders.
 fn solve(sizes: [RowCount], columns: [List<Int>]) -> Text {
   holders = columns.map(column => List.filled_by(sizes.size, id => column.has(id)))
@@ -73,4 +75,23 @@ test "logarithms never settle a tie or a near one" (a: u32, b: u16) {
   (x, y) = (Int(a) + 2, Int(b) + 2)
   offset = each(-1, 0, 1)
   expect compare_with_one([x * y + offset, x, y], [7, -7, -7]) == offset
+}
+
+// Each group has one table more than its denominator, and each of its columns lacks one of them.
+test "parts that share no column get the weights that they'd get alone, however many" (seed: u32) {
+  var rng = random.new(seed)
+  var columns = List<List<Int>>(), denominators = List<Int>()
+  for _ in 0..10 + rng.below(30) {
+    denominator = 2 + rng.below(4)
+    group = List.filled_by(denominator + 1, at => denominators.size + at)
+    for lacking in group { columns.push(group.filter(id => id != lacking)) }
+    denominators.grow_by(group.size, denominator)
+  }
+
+  rng.shuffle(edit columns)
+  holders = columns.map(column => List.filled_by(denominators.size, id => column.has(id)))
+  found = cheapest_weights(denominators.map(_ => RowCount(1_000)), holders)
+  for id, denominator in denominators {
+    expect found.numerators[id] * denominator == found.denominator
+  }
 }
