@@ -59,8 +59,7 @@ any data can reach.
 
 The exit code is 0 for a report, even with flags, 1 for a mistake in the description, 2 for a wrong
 option or a file that can't be read, 3 if output was lost, and 141 if its reader closed the pipe.
-It's 4 if the search for weights meets an exponent above 2^31. That can happen on the way to simple
-weights too, as it does for 31 separate triangles.
+It's 4 if the search for weights meets an exponent above 2^31, even on its way to simpler ones.
 
 ## What you can rely on
 The proofs start from the tables and orders as they were read, and stop at the numbers and reasons

@@ -16,13 +16,13 @@ pub type ExponentTooLarge {}
 
 type Entry = i32
 
-// Every entry is a numerator over `scale`. A row has an entry for each column of the join, and then
-// one for each table. The tables' entries are also the multiples in the row's right-hand side.
+// A row has an entry for each column of the join, one for each table, and a last one for the
+// objective's denominator. The tables' entries are also the multiples in the row's right-hand side.
+// Each row is kept in its own lowest terms, so that unrelated tables don't make its entries grow.
 type Tableau {
   rows: List<List<Entry>>,  // one for each table
   objective: List<Entry>,
   basis: List<Size>,
-  scale: Entry,
   column_count: Size,
 }
 
@@ -38,26 +38,27 @@ pub fn cheapest_weights(sizes: [RowCount], holders: [List<Bool>]) -> Fractions {
     tableau.pivot(tableau.tightest_row(sizes, entering), entering)
   }
 
-  weights = tableau.objective[holders.size..]
-  var divisor = Int(tableau.scale)
-  for weight in weights { divisor = divisor.gcd(weight) }
+  last = tableau.objective.size - 1
   Fractions {
-    numerators: weights.map(weight => weight / divisor),
-    denominator: tableau.scale / divisor,
+    numerators: tableau.objective[holders.size..last].map(weight => Size(weight)),
+    denominator: tableau.objective[last],
   }
 }
 
 fn Tableau.new(table_count: Size, holders: [List<Bool>]) -> Tableau {
-  width = holders.size + table_count
+  width = holders.size + table_count + 1
   rows = List.filled_by(table_count, id => List.filled_by(width, at => {
     Entry(if at < holders.size { holders[at][id] } else { at - holders.size == id })
   }))
 
   Tableau {
     rows,
-    objective: List.filled_by(width, at => Entry(if at < holders.size { -1 } else { 0 })),
+    objective: List.filled_by(width, at => if at < holders.size {
+      -1
+    } else {
+      Entry(at == width - 1)
+    }),
     basis: List.filled_by(table_count, id => holders.size + id),
-    scale: 1,
     column_count: holders.size,
   }
 }
@@ -90,21 +91,25 @@ fn cross_product(row: [Entry], other: [Entry], at: Size, pivot_at: Size) -> Int 
 fn Tableau.pivot(edit self, leaving: Size, entering: Size) {
   pivot_row = copy @rows[leaving]
   for at, edit row in @rows {
-    if at != leaving { eliminate(edit row, pivot_row, entering, @scale) }
+    if at != leaving { eliminate(edit row, pivot_row, entering) }
   }
 
-  eliminate(edit @objective, pivot_row, entering, @scale)
-  @scale = pivot_row[entering]
+  eliminate(edit @objective, pivot_row, entering)
   @basis[leaving] = entering
 }
 
-// The division is exact, since each result is a determinant of the first tableau (Bareiss).
-fn eliminate(edit row: [Entry], pivot_row: [Entry], entering: Size, scale: Entry) {
-  factor = Int(row[entering])
-  pivot = Int(pivot_row[entering])
-  if factor == 0 and pivot == scale { return }
-  for at, edit entry in row {
-    entry = Entry.of((entry * pivot - pivot_row[at] * factor) / scale) else fail ExponentTooLarge {}
+// Makes the row's entry for the entering variable 0, and leaves the row in lowest terms.
+fn eliminate(edit row: [Entry], pivot_row: [Entry], entering: Size) {
+  if row[entering] == 0 { return }
+  combined = List.filled_by(row.size, at => cross_product(row, pivot_row, at, entering))
+  var divisor = 0
+  for entry in combined {
+    divisor = divisor.gcd(entry)
+    if divisor == 1 { break }
+  }
+
+  for at, entry in combined {
+    row[at] = Entry.of(entry / divisor) else fail ExponentTooLarge {}
   }
 }
 

@@ -26,8 +26,8 @@ test "four tables that each lack one of four columns get thirds" {
 }
 
 test "an entry that outgrows 32 bits is a failure, and not a panic" {
-  var row: List<Entry> = [-100_000, 0]
-  expect eliminate(edit row, [1, 100_000], 0, 1) fails ExponentTooLarge {}
+  var row: List<Entry> = [-100_000, 0, 1]
+  expect eliminate(edit row, [1, 100_000, 0], 0) fails ExponentTooLarge {}
 }
 
 type SmallSize = Int where 1 <= it <= 12
