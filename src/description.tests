@@ -144,6 +144,14 @@ test "each mistake is named, with its place" {
   expect error_in(r + "table s 5 rows (b)\norder s") == "3:7: this order leaves out r"
 }
 
+test "an unfinished line is blamed, and not the one after it" {
+  rest = "  # note\n\n# more\ntable s 5 rows (a)\n"
+  expect error_in("table r 5 rows (a, b" + rest) == "1:21: expected a comma or `)`"
+  expect error_in("table r 5 rows (a,\n  key (a)") == "1:19: expected the name of a column"
+  expect error_in("table r 5 rows (a)\norder r," + rest) == "2:9: expected the name of a table"
+  expect error_in("table r 5 rows (a\n\n") == "1:18: expected a comma or `)`"
+}
+
 test "the first byte that isn't UTF-8 is named, with its place" {
   // Latin-1, a stray continuation, a character that's cut off, an overlong one, and a surrogate.
   malformed: List<List<u8>> = [[0xe9], [0x80], [0xe2, 0x82], [0xc0, 0xaf], [0xed, 0xa0, 0x80]]
