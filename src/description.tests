@@ -198,6 +198,31 @@ test "a mistake is reported on its own line, wherever that is" (seed: u32) {
   }
 }
 
+test "a line that's cut off anywhere is whole, or is blamed, whatever follows it" {
+  line = each("table x 1,500 rows (a, b) key (a, b) distinct", "order r, s")
+  statements: List<Text> = ["", "table t 5 rows (a)", "order s, r"]
+  followers = if line.starts_with("table") {
+    statements + ["key (a)", "distinct"]
+  } else {
+    statements
+  }
+
+  cut = line[..each(1..line.size)]
+  gap = each("\n", " # note\n\n  # table\n  ")
+  next = followers[each(0..followers.size)]
+  start = "table r 5 rows (a)\ntable s 5 rows (a)\n{cut}"
+
+  // Line breaks don't matter, so the next line may complete this one, as its name.
+  error = error_in(start + gap + next)
+  if error_in(start) != "no error" and error != "no error" { expect error.starts_with("3:") }
+}
+
+test "a mistake inside a list of several lines stays on its own line" {
+  name = each("a", "table", "order", "key", "distinct")
+  expect error_in("table r 5 rows (\n  {name},\n  {name}\n)") == "3:3: {name} is listed twice"
+  expect error_in("table r 5 rows (\n  {name};\n  b\n)").starts_with("2:")
+}
+
 test "damaged input doesn't hang or panic" (position: u16, new_byte: u8?) {
   var input = copy sample.bytes
   index = Int(position) % input.size
