@@ -30,8 +30,8 @@
 - Names are made of letters, digits, `_`, `.` and `$`, and their case matters.
 - A size is a whole number up to 2^63 - 1. Commas or underscores have to mark thousands.
 - An `order` line has to name every table once.
-- An error points at the first thing that can't be read. So if the end of a line is missing, such as
-  a `)`, it points at the next word, or at the end of the file.
+- An error points at the first thing that can't be read. If a line stops short, and the next one
+  begins with a keyword or there is none, it points at the end of the short line.
 - Line breaks don't matter, except that they end a `#` comment. LF, CR LF and CR all count. Any
   other kind in a comment, such as a form feed or U+2028, is a mistake.
 - A `#` that touches the end of a name is a mistake, and doesn't start a comment.

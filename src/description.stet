@@ -3,7 +3,7 @@
 //     table orders 1,500,000 rows (order_id, customer_id) key (order_id)
 //     table visits 80,000 rows (customer_id, day) distinct
 //     order visits, orders
-import scan { Scanner }
+import scan { ParseError, Scanner }
 import unicode
 import ./join { ColumnId, Join, RowCount, Table, TableId, is_order }
 
@@ -21,6 +21,22 @@ pub fn parse(input: [u8]) -> Description {
   lines = (input.strip_prefix("\u{feff}") else input).replace("\r\n", "\n").replace("\r", "\n")
   text = as_text(lines)
   check_comments(text)
+  (join, orders) = read_statements(text) catch e { fail on_unfinished_line(text, e) }
+
+  scanner = scan.new(text)
+  if join.tables.is_empty() {
+    fail scanner.error_at(text.size, "expected at least one table")
+  }
+
+  resolved = orders.map(names => resolve_order(scanner, join.tables, names))
+  Description { join, orders: resolved }
+}
+
+fn read_statements(text: Str) -> (Join, List<List<Name>>) {
+  claim if succeeds {
+    every names in result.1 { names.all_distinct(name => name.text) }
+  }
+
   var scanner = scan.new(text, comments)
   var join = Join(), orders = List<List<Name>>()
   while scanner.skip_to_token() is not none {
@@ -37,9 +53,43 @@ pub fn parse(input: [u8]) -> Description {
     }
   }
 
-  if join.tables.is_empty() { fail scanner.error("expected at least one table") }
-  resolved = orders.map(names => resolve_order(scanner, join.tables, names))
-  Description { join, orders: resolved }
+  (join, orders)
+}
+
+// A line that stops short is only noticed on a later one, or at the end of the text. This moves
+// such an error back to where the line stops.
+fn on_unfinished_line(text: Str, error: ParseError) -> ParseError {
+  at = if error.offset == text.size { end_of_last_word(text) } else { error.offset }
+  line_start = text[..at].find_last('\n') else 0
+  if begins_afresh(text[line_start..]) {
+    _ = read_statements(text[..end_of_last_word(text[..line_start])]) catch e { return e }
+  }
+
+  scan.new(text).error_at(at, error.message)
+}
+
+// Whether the text begins with a keyword, and not with a name that's spelled like one.
+fn begins_afresh(text: Str) -> Bool {
+  var scanner = scan.new(text, comments)
+  if eat_keyword(edit scanner, "key") { return scanner.eat_token("(") }
+  for keyword in ["table", "order", "distinct"] {
+    if eat_keyword(edit scanner, keyword) {
+      return scanner.skip_to_token() is none or (scanner.peek() is some(c) and is_name_char(c))
+    }
+  }
+
+  false
+}
+
+fn end_of_last_word(text: Str) -> Size {
+  var end: Size = 0, line_start: Size = 0
+  for line in text.split('\n') {
+    words = line.cut('#').0.trim_end()
+    if not words.is_empty() { end = line_start + words.size }
+    line_start += line.size + 1
+  }
+
+  end
 }
 
 // Fails at the first byte that isn't UTF-8, even if it's in a comment.
