@@ -40,6 +40,16 @@ test "names may be keywords or use any letters, and their case matters" {
   expect join.tables[0].keys == [[0], [1]]
 }
 
+test "a letter in a name may have marks" {
+  // "Customer" in Hindi and in Thai.
+  name = each("ग्राहक", "ลูกค้า")
+  expect parse("table {name} 5 rows ({name})").join.columns[0] == :named(name)
+
+  // The accent is part of the letter in one, and follows it in the other.
+  tables = parse("table r 5 rows (caf\u{e9}) table s 5 rows (cafe\u{301})").join.described
+  expect tables[0].columns == tables[1].columns
+}
+
 test "a line may end with LF, CR LF or CR" {
   line_end = each("\n", "\r\n", "\r")
   expect parse(sample.replace("\n", line_end)) == parse(sample)
