@@ -1,5 +1,6 @@
 import random
 import tasks
+import unicode
 import ./samples
 
 const sample = """
@@ -48,6 +49,17 @@ test "a letter in a name may have marks" {
   // The accent is part of the letter in one, and follows it in the other.
   tables = parse("table r 5 rows (caf\u{e9}) table s 5 rows (cafe\u{301})").join.described
   expect tables[0].columns == tables[1].columns
+}
+
+test "a name takes any script's letters, marks and digits, however they're composed" {
+  for code in 0..0x2000 {
+    c = Char.of(u32(code)) else continue
+    label = unicode.category(c).label
+    if not label.starts_with("L") and not label.starts_with("M") and label != "Nd" { continue }
+    name = "a{c}"
+    join = parse("table r 5 rows ({name}) table s 5 rows ({unicode.nfd(name)})").join
+    expect join.described[0].columns == join.described[1].columns
+  }
 }
 
 test "a line may end with LF, CR LF or CR" {
