@@ -206,10 +206,15 @@ fn read_name(edit scanner: Scanner, kind: Str) -> Name {
     fail scanner.error("a name can't contain #, so put a space before a comment")
   }
 
-  Name { text, offset }
+  Name { text: unicode.nfc(text), offset }
 }
 
-fn is_name_char(c: Char) -> Bool { unicode.is_letter(c) or c is '0'..='9' | '_' | '.' | '$' }
+fn is_name_char(c: Char) -> Bool {
+  unicode.is_letter(c)
+    or unicode.is_digit(c)
+    or unicode.category(c) is :nonspacing_mark | :spacing_mark | :enclosing_mark
+    or c is '_' | '.' | '$'
+}
 
 fn eat_keyword(edit scanner: Scanner, keyword: Str) -> Bool {
   _ = scanner.skip_to_token()
