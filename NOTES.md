@@ -7,7 +7,15 @@
 - **What is "balloon"?** Here, a step could balloon if its ceiling is above both the whole join's
   ceiling and the size of the largest table, by however little.
 - **What is an "order"?** Here, one that adds a table at a time. Plans that join two intermediate
-  results aren't considered. Cross products are.
+  results aren't considered. Cross products are. So two separate triangles are told that every order
+  could balloon, though joining each triangle first wouldn't.
+- **Should the search for an order give up?** Here it never does, since rule 6 asks for the best
+  order, so the slow joins in README.md print nothing for minutes. It could instead stop at a limit,
+  and recommend an order without saying that it's the best.
+- **Should a name's case matter?** Here it does, though in SQL it usually doesn't. So `Customer_ID`
+  and `customer_id` aren't joined, and the only signs are a higher ceiling or a cross product.
+- **Should an order that's worse by less than a row be called worse?** Here it is, by rule 4, which
+  can print "15 rows, where the recommended order's is 15". It could say "lower by less than a row".
 
 ## Rules that must always hold
 1. No data that respects the sizes and keys gives more rows than a printed ceiling.
@@ -20,11 +28,12 @@
 
 ## Other rules that a user would notice
 - An order's largest ceiling includes the final result's, but not the size of its first table.
-- Among orders that tie, the recommendation is chosen a step at a time. It prefers a lookup by key,
-  then a step that isn't a cross product, then the smaller ceiling. So another order may have
-  smaller ceilings at the steps that aren't the largest.
+- Among orders that tie, the recommendation is chosen a step at a time. It prefers a lookup by key
+  (after the first step), then a step that isn't a cross product, then the smaller ceiling. Once it
+  has crossed in a table toward another's key, it goes on to that key. So another order may have
+  fewer cross products, or smaller ceilings at the steps that aren't the largest.
 - The list of first steps that could balloon leaves out cross products.
-- Orders are compared before rounding, so one can lose to another that prints the same ceiling.
+- A join of one table has no steps, so its report has no orders.
 - Ballooning is judged by the printed ceilings, which are rounded down.
 - If a step has an empty table, its ceiling is 0, and every weight is shown as 1.
 - Names are made of any script's letters, marks and digits, and `_`, `.` and `$`. Their case matters,

@@ -55,7 +55,8 @@ Then come the orders. For examples/follows.join:
       + posts                   5,000,000     likes 1
 
 A ceiling is a worst case, and not an estimate. With keys of several columns, it may be higher than
-any data can reach.
+any data can reach. An order adds one table at a time, so a plan that joins two intermediate results
+may stay small even where every order could balloon.
 
 The exit code is 0 for a report, even with flags, 1 for a mistake in the description, 2 for a wrong
 option or a file that can't be read, 3 if output was lost, and 141 if its reader closed the pipe.
@@ -75,7 +76,8 @@ that the report is written from. They don't say that a run finishes.
   Where it's called determined, the key is a real one, of a table that has the column, and such
   reasons never go in a circle.
 - Every order in the report, including the recommended one, names each table once, and each of its
-  steps has a ceiling for the tables joined so far. Every `order` line is reported on.
+  steps has a ceiling for the tables joined so far. With two tables or more, every `order` line is
+  reported on.
 - An order's largest ceiling is that of one of its steps, and none of its steps has a higher one.
 - The test for ballooning passes exactly when a step's ceiling is above every table's size and the
   whole join's ceiling. The list of first steps has all the pairs of tables that share a column and
@@ -90,7 +92,8 @@ check, and so don't trust the search for weights.
   model that tries every candidate (src/model.tests). On its way to the weights, the search uses
   logarithms where the answer is far from a tie, and integer powers otherwise.
 - That no other order has a lower largest ceiling, which "no order's is lower" and "Like every
-  order" both rely on. Every order of up to seven tables is tried, with the model's ceilings.
+  order" both rely on. Every order of up to seven tables is tried, with the model's ceilings, and
+  of nine with the program's own.
 - Reading the description, and naming the line of a mistake.
 - Writing the report, which includes placing each `!` and listing the worst first step first. Random
   reports are read back: their weights and reasons are checked against the description, their flags
@@ -98,6 +101,13 @@ check, and so don't trust the search for weights.
 - The exit codes.
 
 **Time.** Typical joins of 40 tables take under a second, and so does a fact table with 200 lookups.
-But the searches are exact, and exponential at worst. A cycle among 20 tables that was built to
-defeat the search for an order took 21 seconds, and 30 tables that each had a random half of
-30 columns took 11 seconds. A few more tables of either kind take far longer.
+Several fact tables that share 30 dimensions can take a few seconds. But the searches are exact, and
+exponential at worst, and there's no time limit. These can be slow, and a few more tables make them
+far slower:
+- Four or more fact tables whose shared dimensions have keys of several columns, such as
+  `(tenant, id)`. 25 such tables took up to 96 seconds. A column that every table has, in every key,
+  can be left out of the description, unless it's a key by itself.
+- Tables that overlap heavily. 30 that each had a random half of 30 columns took 11 seconds.
+- Weights with a common denominator in the thousands. 35 tables that were built to need one took
+  18 seconds.
+- A cycle that's built to defeat the search for an order. One among 20 tables took 21 seconds.
