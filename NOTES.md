@@ -36,8 +36,8 @@
 - A join of one table has no steps, so its report has no orders.
 - Ballooning is judged by the printed ceilings, which are rounded down.
 - If a step has an empty table, its ceiling is 0, and every weight is shown as 1.
-- Names are made of any script's letters, marks and digits, and `_`, `.` and `$`. Their case matters,
-  but not whether an accent is written as part of its letter or after it.
+- Names are made of any script's letters, marks and digits, and `_`, `.` and `$`. Their case
+  matters, but not whether an accent is written as part of its letter or after it.
 - A size is a whole number up to 2^63 - 1. Commas or underscores have to mark thousands.
 - An `order` line has to name every table once.
 - An error points at the first thing that can't be read. If a line stops short, and the next one

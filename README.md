@@ -105,8 +105,8 @@ Several fact tables that share 30 dimensions can take a few seconds. But the sea
 exponential at worst, and there's no time limit. These can be slow, and a few more tables make them
 far slower:
 - Four or more fact tables whose shared dimensions have keys of several columns, such as
-  `(tenant, id)`. 25 such tables took up to 96 seconds. A column that every table has, in every key,
-  can be left out of the description, unless it's a key by itself.
+  `(tenant, id)`. 25 such tables took up to 96 seconds. If `tenant` is in every table and every
+  key, and is never a whole key, leave it out: the ceilings are the same.
 - Tables that overlap heavily. 30 that each had a random half of 30 columns took 11 seconds.
 - Weights with a common denominator in the thousands. 35 tables that were built to need one took
   18 seconds.
