@@ -1,17 +1,6 @@
 # Notes
 
 ## Open questions about the spec
-- **May a table with no key repeat a row?** The textbook bound assumes not, but SQL allows it, and
-  repeats would break a ceiling. So here it may, and such a table always has a weight of at least 1.
-  The word `distinct` says that it doesn't.
-- **What is "balloon"?** Here, a step could balloon if its ceiling is above both the whole join's
-  ceiling and the size of the largest table, by however little.
-- **What is an "order"?** Here, one that adds a table at a time. Plans that join two intermediate
-  results aren't considered. Cross products are. So two separate triangles are told that every order
-  could balloon, though joining each triangle first wouldn't.
-- **Should the search for an order give up?** Here it never does, since rule 6 asks for the best
-  order, so the slow joins in README.md print nothing for minutes. It could instead stop at a limit,
-  and recommend an order without saying that it's the best.
 - **Should a name's case matter?** Here it does, though in SQL it usually doesn't. So `Customer_ID`
   and `customer_id` aren't joined, and the only signs are a higher ceiling or a cross product.
 - **Should an order that's worse by less than a row be called worse?** Here it is, by rule 4, which
@@ -23,10 +12,17 @@
 3. Under those weights, every column is covered in full or determined by a key.
 4. Ceilings are compared exactly. Rounding never picks the winner.
 5. No other weights give a lower ceiling.
-6. No order has a lower largest ceiling than the recommended one.
+6. No order has a lower largest ceiling than the recommended one. The search for an order never
+   gives up, however long it takes.
 7. A description with a mistake in it gets an error that names the line, and never a ceiling.
 
 ## Other rules that a user would notice
+- A table with no key may repeat a row, so it always has a weight of at least 1. The word `distinct`
+  says that it doesn't.
+- A step could balloon if its ceiling is above both the whole join's and the size of the largest
+  table. That's judged by the printed ceilings, which are rounded down.
+- An order adds one table at a time, and may have cross products. Plans that join two intermediate
+  results aren't considered.
 - An order's largest ceiling includes the final result's, but not the size of its first table.
 - Among orders that tie, the recommendation is chosen a step at a time. It prefers a lookup by key
   (after the first step), then a step that isn't a cross product, then the smaller ceiling. Once it
@@ -34,7 +30,6 @@
   fewer cross products, or smaller ceilings at the steps that aren't the largest.
 - The list of first steps that could balloon leaves out cross products.
 - A join of one table has no steps, so its report has no orders.
-- Ballooning is judged by the printed ceilings, which are rounded down.
 - If a step has an empty table, its ceiling is 0, and every weight is shown as 1.
 - Names are made of any script's letters, marks and digits, and `_`, `.` and `$`. Their case
   matters, but not whether an accent is written as part of its letter or after it.
