@@ -114,17 +114,22 @@ test "a step balloons only above the largest table, and above the whole join" {
     .contains("balloon")
 }
 
-test "an order that's worse by less than a row isn't called the lowest" {
+test "an order that's worse by less than a row is told so" {
   // Her third step's ceiling is 3^(5/2), which is about 15.6, and the whole join's is exactly 15.
-  expect full_report("""
+  report = full_report("""
     table r 3 rows (a, b) distinct
     table s 3 rows (b, c) distinct
     table t 3 rows (a, c) distinct
     table u 3 rows (d) distinct
     table v 5 rows (c, d) distinct
     order r, s, t, u, v
+    order r, s, u, t, v
     """)
-    .contains("r, s, t, u, v\nIts largest ceiling is 15 rows, where the recommended order's is 15.")
+  expect report.lines().filter(line => line.starts_with("Its largest")) == [
+    "Its largest ceiling is 15 rows, and no order's is lower.",
+    "Its largest ceiling is 15 rows, where the recommended order's is lower by less than a row.",
+    "Its largest ceiling is 27 rows, where the recommended order's is 15.",
+  ]
 }
 
 test "with no order to check, it checks the order of the description, unless that's recommended" {
