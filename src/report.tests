@@ -310,9 +310,28 @@ type Facts { tables: List<Table>, values: StepValues, limit: Nat }
 test "the flags, the verdicts and the risky first steps are the model's" (seed: u32) {
   var rng = random.new(seed)
   text = samples.any_description(edit rng, 2 + Int(seed % 5))
+  listed = samples.tables_in(text).map(each => each.name)
+  _ = checked_orders(text, List.filled_by(rng.below(3), _ => rng.sample(listed, listed.size)))
+}
+
+// Such orders need fractional weights and tiny tables, so ordinary samples seldom have one.
+test "so are the verdicts on orders that are within a row of the best" {
+  var rng = random.new(1), close_calls = 0
+  listed: List<Text> = ["r", "s", "t", "u", "v"]
+  for _ in 0..150 {
+    text = triangle(2 + rng.below(2), 2 + rng.below(2), 2 + rng.below(2))
+      + "\ntable u {2 + rng.below(2)} rows (d) distinct"
+      + "\ntable v {2 + rng.below(4)} rows (c, d) distinct\n"
+    report = checked_orders(text, [listed, rng.sample(listed, listed.size)])
+    close_calls += report.sections.count(each => each.heading.any(line => line.contains("than a")))
+  }
+
+  expect close_calls >= 10
+}
+
+fn checked_orders(text: Str, asked: [List<Text>]) -> Report {
   tables = samples.tables_in(text)
   listed = tables.map(each => each.name)
-  asked = List.filled_by(rng.below(3), _ => rng.sample(listed, listed.size))
   report = read_back(text + asked.map(order => "order {order.join(", ")}\n").join(""))
 
   whole = model.lowest_value(tables).floor()
@@ -332,6 +351,7 @@ test "the flags, the verdicts and the risky first steps are the model's" (seed: 
   if asked.is_empty() and best != listed { plans.push(("The order as listed", listed)) }
   for at, (title, order) in plans { facts.expect_plan(report.sections[at], title, order, best) }
   facts.expect_openings(report.sections[plans.size..])
+  report
 }
 
 fn Facts.expect_plan(self, section: Section, title: Str, order: [Text], best: [Text]) {
@@ -342,6 +362,8 @@ fn Facts.expect_plan(self, section: Section, title: Str, order: [Text], best: [T
   lowest = @peak_of(best)
   verdict = if model.compare(peak, lowest) == 0 {
     "and no order's is lower"
+  } else if counted_rows(peak.floor()) == counted_rows(lowest.floor()) {
+    "where the recommended order's is lower by less than a row"
   } else {
     "where the recommended order's is {lowest.floor().decimal().with_commas()}"
   }
