@@ -3,8 +3,6 @@
 ## Open questions about the spec
 - **Should a name's case matter?** Here it does, though in SQL it usually doesn't. So `Customer_ID`
   and `customer_id` aren't joined, and the only signs are a higher ceiling or a cross product.
-- **Should an order that's worse by less than a row be called worse?** Here it is, by rule 4, which
-  can print "15 rows, where the recommended order's is 15". It could say "lower by less than a row".
 
 ## Rules that must always hold
 1. No data that respects the sizes and keys gives more rows than a printed ceiling.
@@ -24,6 +22,8 @@
 - An order adds one table at a time, and may have cross products. Plans that join two intermediate
   results aren't considered.
 - An order's largest ceiling includes the final result's, but not the size of its first table.
+- If an order's largest ceiling is higher than the recommended order's, but both round down to the
+  same number, the report says that the recommended order's is "lower by less than a row".
 - Among orders that tie, the recommendation is chosen a step at a time. It prefers a lookup by key
   (after the first step), then a step that isn't a cross product, then the smaller ceiling. Once it
   has crossed in a table toward another's key, it goes on to that key. So another order may have

@@ -53,6 +53,8 @@ fn plan_section(found: Analysis, title: Str, plan: Plan, explains: Bool) -> Text
   lowest = found.recommended.peak().ceiling
   verdict = if peak.value.compare(lowest.value) == 0 {
     "and no order's is lower"
+  } else if peak.value.floor == lowest.value.floor {
+    "where the recommended order's is lower by less than a row"
   } else {
     "where the recommended order's is {count_text(lowest)}"
   }
