@@ -69,6 +69,67 @@ test "a mistake gets an error and no report" with scenarios {
   })
 }
 
+test "columns that differ only in case get an error and no report" with scenarios {
+  with_tool(() => {
+    (input, message) = each(
+      (
+        """
+          table orders 1,000,000 rows (order_id, Customer_ID) key (order_id)
+          table customers 200,000 rows (customer_id) key (customer_id)
+          """,
+        "line 2, column 31: customer_id differs only in case from Customer_ID in orders",
+      ),
+      (
+        "table r 5 rows (a, x, X) distinct",
+        "line 1, column 23: X differs only in case from x in r",
+      ),
+      (
+        """
+          table a 5 rows (état) distinct
+          table b 6 rows (état) distinct
+          table c 7 rows (État) distinct
+          """,
+        "line 3, column 17: État differs only in case from état in a",
+      ),
+    )
+
+    expect run_command("", input: input) == CommandResult {
+      exit_code: 1,
+      stderr: "joinbound: {message}; spell them alike to join them, or rename one\n",
+    }
+  })
+}
+
+test "tables may differ only in case, and columns by an accent or a spelling" with scenarios {
+  with_tool(() => {
+    input = """
+      table R 10 rows (r, état, straße) key (r)
+      table r 20 rows (etat, strasse, r) key (etat)
+      """
+    expect run_command("", input: input).stdout == """
+      The join has at most 20 rows.
+
+        Table  Rows  Weight
+        R        10  0
+        r        20  1
+
+        Column   In    Accounted for
+        r        R, r  covered: r 1
+        état     R     determined by the key (r) of R
+        straße   R     determined by the key (r) of R
+        etat     r     covered: r 1
+        strasse  r     covered: r 1
+
+      Recommended order: R, r
+      Its largest ceiling is 20 rows, and no order's is lower.
+
+        Step   Ceiling    Weights
+        R + r       20    r 1
+
+      """
+  })
+}
+
 // One table more than `denominator`, and as many columns. Each table lacks one of the columns, and
 // so gets a weight of 1 / `denominator`.
 fn tables_weighted(denominator: Int) -> Text {
