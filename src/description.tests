@@ -62,6 +62,99 @@ test "a name takes any script's letters, marks and digits, however they're compo
   }
 }
 
+fn error_for_columns(first: Str, second: Str) -> Text {
+  error_in("table r 5 rows ({first})\ntable s 5 rows ({second})")
+}
+
+fn clash_error(line: Int, column: Int, later: Str, earlier: Str, holder: Str) -> Text {
+  "{line}:{column}: {unicode.nfc(later)} differs only in case from {unicode.nfc(earlier)} in "
+    + "{holder}; spell them alike to join them, or rename one"
+}
+
+test "every letter clashes with its other case, in any script" {
+  var pair_count = 0
+  for code in 0..0x20000 {
+    c = Char.of(u32(code)) else continue
+    for other in [unicode.upper_char(c), unicode.lower_char(c)] {
+      if other == c or not unicode.is_letter(c) { continue }
+      (first, second) = ("x{c}_1", "x{other}_1")
+      expect error_for_columns(first, second) == clash_error(2, 17, second, first, "r")
+      pair_count += 1
+    }
+  }
+
+  expect pair_count > 2_800
+}
+
+test "names clash letter for letter, however their accents are written" {
+  (a, b) = each(
+    ("E\u{301}TAT", "\u{e9}tat"),
+    ("J\u{30c}", "\u{1f0}"),  // Only the small letter has a form with the accent built in.
+    ("I\u{307}", "i\u{307}"),
+    ("ΟΔΟΣ", "οδος"),
+    ("STRAẞE", "straße"),
+    ("MÜŞTERİ_ID", "müşteri_id"),  // The first i is Turkish, and the second is English.
+    ("KAPI_ID", "kapı_id"),
+  )
+
+  expect error_for_columns(a, b) == clash_error(2, 17, b, a, "r")
+  expect error_for_columns(b, a) == clash_error(2, 17, a, b, "r")
+}
+
+test "names that differ in anything else don't clash" {
+  (a, b) = each(
+    ("é", "e"),
+    ("É", "e"),
+    ("ß", "ss"),
+    ("ß", "SS"),
+    ("ﬁ", "FI"),
+    ("ᾳ", "αι"),
+    ("Α", "a"),  // Greek and Latin
+    ("kır", "kir"),
+    ("KİR", "KIR"),
+    ("KİR", "kır"),
+    ("id", "ID2"),
+  )
+
+  expect error_for_columns(a, b) == "no error" and error_for_columns(b, a) == "no error"
+}
+
+// Each list has the spellings of one word.
+const spellings: List<List<Text>> = [
+  ["id", "ID", "Id"],
+  ["état", "État"],
+  ["etat", "ETAT"],
+  ["straße", "Straße"],
+  ["strasse", "STRASSE"],
+  ["ключ", "Ключ"],
+]
+
+test "the first slip of case is blamed, wherever it is, and nothing else is" (seed: u32) {
+  var rng = random.new(seed)
+  for _ in 0..20 {
+    // For each word, the spelling that came first and its table.
+    var text = "", firsts = Map<Int, (Text, Text)>(), expected: Text? = none
+    for id in 0..1 + rng.below(4) {
+      var line = "table t{id} 5 rows (own{id}", used = Set<Text>()
+      for _ in 0..3 {
+        word = rng.below(spellings.size)
+        name = spellings[word][if rng.chance(0.8) { 0 } else { rng.below(spellings[word].size) }]
+        if not used.add(name) { continue }
+        (earlier, holder) = firsts.get_or_insert(word, (name, "t{id}"))
+        if name != earlier and expected is none {
+          expected = clash_error(id + 1, line.char_count() + 3, name, earlier, holder)
+        }
+
+        line.add(", {name}")
+      }
+
+      text.add("{line}){if rng.chance(0.5) { " distinct" } else { "" }}\n")
+    }
+
+    expect error_in(text) == (expected else "no error")
+  }
+}
+
 test "a line may end with LF, CR LF or CR" {
   line_end = each("\n", "\r\n", "\r")
   expect parse(sample.replace("\n", line_end)) == parse(sample)
