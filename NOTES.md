@@ -1,8 +1,9 @@
 # Notes
 
 ## Open questions about the spec
-- **Should a name's case matter?** Here it does, though in SQL it usually doesn't. So `Customer_ID`
-  and `customer_id` aren't joined, and the only signs are a higher ceiling or a cross product.
+- **Do Turkish `İ` and `i`, or `I` and `ı`, differ only in case?** Here they do, as `I` and `i` do, so
+  `MÜŞTERİ_ID` and `müşteri_id` are refused. Unicode's default rule would let them pass as two
+  columns. `ı` and `i` are different letters, and so are `İ` and `I`.
 
 ## Rules that must always hold
 1. No data that respects the sizes and keys gives more rows than a printed ceiling.
@@ -13,6 +14,7 @@
 6. No order has a lower largest ceiling than the recommended one. The search for an order never
    gives up, however long it takes.
 7. A description with a mistake in it gets an error that names the line, and never a ceiling.
+8. A description with two columns that differ only in case never gets a ceiling.
 
 ## Other rules that a user would notice
 - A table with no key may repeat a row, so it always has a weight of at least 1. The word `distinct`
@@ -31,8 +33,14 @@
 - The list of first steps that could balloon leaves out cross products.
 - A join of one table has no steps, so its report has no orders.
 - If a step has an empty table, its ceiling is 0, and every weight is shown as 1.
-- Names are made of any script's letters, marks and digits, and `_`, `.` and `$`. Their case
-  matters, but not whether an accent is written as part of its letter or after it.
+- Names are made of any script's letters, marks and digits, and `_`, `.` and `$`. It doesn't matter
+  whether an accent is written as part of its letter or after it.
+- Columns' case is compared letter for letter, in one table or across tables: `É` clashes with `é`,
+  but not `é` with `e`, nor `ß` with `ss`. Two small forms of one capital, such as `σ` and `ς`, clash
+  too. The error points at the later spelling where it first appears, and names the first table
+  that has the earlier one.
+- Case matters in a table's name, so `R` and `r` may be two tables, and `R` may have a column `r`. A
+  `key` or an `order` has to spell a name as it was declared.
 - A size is a whole number up to 2^63 - 1. Commas or underscores have to mark thousands.
 - An `order` line has to name every table once.
 - An error points at the first thing that can't be read. If a line stops short, and the next one

@@ -20,6 +20,8 @@ that could balloon.
 - **Tables are joined on every column whose name they share.** So give `posts.id` and
   `likes.post_id` one name, and keep two unrelated `name` columns apart, as in `users.name`. You only
   need the columns that are joined or in a key. To use a table twice, describe it under two names.
+- Two columns that differ only in case, such as `Customer_ID` and `customer_id`, are a mistake. Spell
+  them alike to join them, or rename one.
 - A size is the most rows that the table has. Use a true count or an overestimate.
 - `key (a, b)` says that no two rows agree on both a and b. A table may have several keys. A UNIQUE
   column that can be NULL isn't one, since NULLs repeat.
@@ -82,6 +84,8 @@ that the report is written from. They don't say that a run finishes.
 - The test for ballooning passes exactly when a step's ceiling is above every table's size and the
   whole join's ceiling. The list of first steps has all the pairs of tables that share a column and
   pass that test, and no others.
+- A join never has two columns that differ only in case, and a column is refused for its case only
+  if it clashes with another. Which names count as differing only in case is only tested.
 
 **Checked on every run:** a ceiling's weights cover every column in full, or leave it to a key. The
 program would stop before it printed one that didn't. The proofs about rows and reasons rest on this
@@ -94,7 +98,8 @@ check, and so don't trust the search for weights.
 - That no other order has a lower largest ceiling, which "no order's is lower" and "Like every
   order" both rely on. Every order of up to seven tables is tried, with the model's ceilings, and
   of nine with the program's own.
-- Reading the description, and naming the line of a mistake.
+- Reading the description, and naming the line of a mistake. Every letter in Unicode is tried
+  against its other case.
 - Writing the report, which includes placing each `!` and listing the worst first step first. Random
   reports are read back: their weights and reasons are checked against the description, their flags
   against the model, and their ceilings against rows that SQLite joins.

@@ -127,10 +127,23 @@ fn read_table(edit scanner: Scanner, edit join: Join) {
 
   rows = read_size(edit scanner)
   var columns = List<ColumnId>()
-  for column in read_column_list(edit scanner) { columns.push(join.add_column(column.text)) }
+  for column in read_column_list(edit scanner) {
+    id = join.add_column(column.text) catch clash {
+      fail scanner.error_at(column.offset, clash_message(join, name, column, clash.earlier))
+    }
+
+    columns.push(id)
+  }
 
   keys = read_keys(edit scanner, join, name, columns)
   join.add_table(Table { name: name.text, rows, columns, keys })
+}
+
+fn clash_message(join: Join, table_name: Name, later: Name, earlier: ColumnId) -> Text {
+  // If no earlier table has the column, it's in the one that's being read.
+  holder = join.tables.first_where(each => each.columns.has(earlier))?.name else table_name.text
+  "{later.text} differs only in case from {join.column_name(earlier)} in {holder}; "
+    + "spell them alike to join them, or rename one"
 }
 
 fn read_keys(

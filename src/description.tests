@@ -34,10 +34,11 @@ test "each table with no key gets its own row number" {
   expect join.described.all(each => each.columns == [0] and each.keys.is_empty())
 }
 
-test "names may be keywords or use any letters, and their case matters" {
-  join =
-    parse("\u{feff}table order 5 rows (key, Key, größe)\r\nkey (key) key (Key) order order").join
-  expect join.columns == [:named("key"), :named("Key"), :named("größe")]
+test "names may be keywords or use any letters, and keep their case" {
+  join = parse(
+    "\u{feff}table order 5 rows (key, Table, größe)\r\nkey (key) key (Table) order order"
+  ).join
+  expect join.columns == [:named("key"), :named("Table"), :named("größe")]
   expect join.tables[0].keys == [[0], [1]]
 }
 

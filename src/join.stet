@@ -1,4 +1,5 @@
 // What's known about a join: its tables' sizes, columns and keys, but none of their rows.
+import ./names
 
 pub type RowCount = Int where it >= 0
 
@@ -23,6 +24,7 @@ pub type Join {
   pub readonly described: List<Table> = [],  // as the description has them
   pub readonly tables: List<Table> = [],     // the same, with row numbers where there's no key
   pub readonly columns: List<Column> = [],
+  by_outline: Map<Text, List<ColumnId>> = Map(),  // to find a clash quickly
 }
   claim adds_row_numbers(@described, @tables)
   claim every each in @described { are_named(each.columns, @columns) }
@@ -30,6 +32,19 @@ pub type Join {
     every column in each.columns { column < @columns.size }
       and (not @described[id].keys.is_empty() or @columns[row_number_of(each)] is :row_number)
   }
+  claim every id, column in @columns {
+    if column is :named(name) {
+      @by_outline.get(names.outline(name)) is some(ids) and ids.has(id)
+    }
+  }
+
+  // No two columns differ only in case.
+  claim every id, column in @columns {
+    if column is :named(name) { not @columns[..id].any(earlier => clashes(earlier, name)) }
+  }
+
+// A new column's name differs only in case from an earlier one's.
+pub data CaseClash { earlier: ColumnId }
 
 pub fn Join.new() -> Join {
   claim result.described.is_empty()
@@ -41,14 +56,35 @@ pub fn Join.find_column(self, name: Str) -> ColumnId? {
   @columns.find_where(column => column is :named(text) and text == name)
 }
 
+pub fn Join.column_name(self, column: ColumnId) -> Text {
+  match @columns[column] {
+    :named(name) => name
+    :row_number => "(row number)"
+  }
+}
+
 // A name that several tables use is one column.
 pub fn Join.add_column(edit self, name: Str) -> ColumnId {
-  claim result < @columns.size and @columns[result] is :named(text) and text == name
+  claim if succeeds {
+    result < @columns.size and @columns[result] is :named(text) and text == name
+  }
+
   claim (old @columns).is_prefix_of(@columns) and @described == old @described
+  claim if fails { @columns.any(earlier => clashes(earlier, name)) }
 
   if @find_column(name) is some(column) { return column }
+  edit alike = @by_outline.get_or_insert(names.outline(name), [])
+  for earlier in alike {
+    if clashes(@columns[earlier], name) { fail CaseClash { earlier } }
+  }
+
+  alike.push(@columns.size)
   @columns.push(:named(name))
   @columns.size - 1
+}
+
+fn clashes(earlier: Column, name: Str) -> Bool {
+  earlier is :named(text) and names.differ_only_in_case(text, name)
 }
 
 pub fn Join.add_table(edit self, added: Table) {

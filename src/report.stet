@@ -141,7 +141,7 @@ fn column_table(join: Join, bound: Ceiling) -> Text {
     holders =
       bound.tables.filter_map(each => if each.columns.has(column) { each.name } else { none })
     if holders.is_empty() { continue }
-    rows.push([column_name(join, column), holders.join(", "), reason_text(join, bound, column)])
+    rows.push([join.column_name(column), holders.join(", "), reason_text(join, bound, column)])
   }
 
   indented_table(rows, [])
@@ -156,16 +156,9 @@ fn reason_text(join: Join, bound: Ceiling, column: ColumnId) -> Text {
     }
     :determined(lookup) => {
       found = bound.tables[lookup.table_id]
-      key = found.keys[lookup.key_index].map(each => column_name(join, each))
+      key = found.keys[lookup.key_index].map(each => join.column_name(each))
       "determined by the key ({key.join(", ")}) of {found.name}"
     }
-  }
-}
-
-fn column_name(join: Join, column: ColumnId) -> Text {
-  match join.columns[column] {
-    :named(name) => name
-    :row_number => "(row number)"
   }
 }
 
