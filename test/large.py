@@ -59,6 +59,24 @@ assert "is 74,855,315,835,059,147,355,719 rows, and no order's is lower" in repo
     seconds=15,
 )
 
+# The same shape, with a tenant in every table and every key, and then with a table of tenants too.
+dimension_sizes = [602797, 548450, 19, 26, 150485, 47846, 22317, 347, 10708, 10814, 8054]
+dimension_sizes += [61, 1423, 928, 41215, 942101, 558441, 5258, 1675, 219, 15]
+facts = [
+    (479_418_302, [0, 1, 3, 4, 5, 8, 10, 11, 12, 13, 14, 16, 19, 20]),
+    (312_301_067, [1, 5, 7, 9, 11, 13, 17]),
+    (744_877_977, [0, 2, 6, 10, 11, 12, 14, 15, 17, 18, 20]),
+    (1_500_640, [3, 6, 7, 8, 11, 13, 15, 18, 19]),
+]
+warehouse = [
+    table(f"d{i}", rows, ["tenant", f"c{i}"], f"key (tenant, c{i})")
+    for i, rows in enumerate(dimension_sizes)
+] + [table(f"f{i}", rows, ["tenant"] + [f"c{j}" for j in ids]) for i, (rows, ids) in enumerate(facts)]
+for tenants in [], [table("tenants", 8, ["tenant"], "key (tenant)")]:
+    report = report_on(warehouse + tenants, seconds=5)
+    assert report.startswith("The join has at most 128,396,194,751,486,397,492,968 rows")
+    assert "is 349,088,161,262,533,405,433,760 rows, and no order's is lower" in report
+
 
 def random_warehouse(rng, table_count):
     """Fact tables that share dimensions, some of which have a twin or a lookup of their own."""
