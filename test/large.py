@@ -2,7 +2,9 @@
 """Runs large joins through the built program: some with known ceilings, and random warehouses."""
 import os
 import random
+import re
 import subprocess
+import time
 
 
 def table(name, rows, columns, keys="distinct"):
@@ -103,7 +105,36 @@ def random_warehouse(rng, table_count):
     return rng.sample(tables, len(tables))
 
 
-# The slowest takes about a second, so the limit only catches a search that has gone exponential.
+def ceilings_in(report):
+    """The whole join's ceiling, and the recommended order's largest."""
+    patterns = r"The join has at most ([\d,]+)", r"Recommended order.*\n.* is ([\d,]+) row"
+    return [re.search(pattern, report)[1] for pattern in patterns]
+
+
+# The columns to put in every table and key, and the tables that they determine.
+tenancies = [
+    ("tenant", []),
+    ("org, tenant", []),
+    ("tenant", [table("tenants", 8, ["tenant"], "key (tenant)")]),
+    ("tenant", [table("tenants", 10**9, ["tenant", "slug"], "key (tenant) key (slug)")]),
+    ("org, tenant", [table("tenants", 50, ["tenant"], "key (tenant)")]),
+    ("org, tenant", [table("tenants", 50, ["org", "tenant"], "key (tenant)")]),
+    (
+        "tenant",
+        [
+            table("plans", 3, ["tenant", "plan"], "key (tenant, plan)"),
+            table("tenants", 500, ["tenant", "plan"], "key (tenant)"),
+        ],
+    ),
+]
+
+# The slowest takes about a second, so the limits only catch a search that has gone exponential.
 for seed in range(60):
     warehouse = random_warehouse(random.Random(seed), 25 + seed % 16)
-    assert "Recommended order" in report_on(warehouse, seconds=30), seed
+    start = time.monotonic()
+    expected = ceilings_in(report_on(warehouse, seconds=30))
+    limit = 5 + 5 * (time.monotonic() - start)
+
+    columns, tenants = tenancies[seed % len(tenancies)]
+    shared = [each.replace("(", f"({columns}, ") for each in warehouse]
+    assert ceilings_in(report_on(shared + tenants, seconds=limit)) == expected, seed
