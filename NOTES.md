@@ -1,9 +1,12 @@
 # Notes
 
 ## Open questions about the spec
-- **Do Turkish `İ` and `i`, or `I` and `ı`, differ only in case?** Here they do, as `I` and `i` do, so
-  `MÜŞTERİ_ID` and `müşteri_id` are refused. Unicode's default rule would let them pass as two
+- **Do Turkish `İ` and `i`, or `I` and `ı`, differ only in case?** Here they do, as `I` and `i` do,
+  so `MÜŞTERİ_ID` and `müşteri_id` are refused. Unicode's default rule would let them pass as two
   columns. `ı` and `i` are different letters, and so are `İ` and `I`.
+- **Should a column that's in every table, but not in every key, count as a tenant column?** Here it
+  doesn't, so a warehouse with `tenant` in every table and keys of `id` alone is still slow. The
+  same search would be right for it, but would change which order wins a tie in ordinary joins.
 
 ## Rules that must always hold
 1. No data that respects the sizes and keys gives more rows than a printed ceiling.
@@ -30,6 +33,11 @@
   (after the first step), then a step that isn't a cross product, then the smaller ceiling. Once it
   has crossed in a table toward another's key, it goes on to that key. So another order may have
   fewer cross products, or smaller ceilings at the steps that aren't the largest.
+- A tenant column is one that's in every table and every key, though a table that it keys by itself
+  may have other keys too. A join with such columns takes about as long as it does without them.
+- With a tenant column, ties are settled as if it weren't there. The tables that it determines, such
+  as a table of tenants, are joined to the smaller table of the first step before any other is. An
+  empty table comes first.
 - The list of first steps that could balloon leaves out cross products.
 - A join of one table has no steps, so its report has no orders.
 - If a step has an empty table, its ceiling is 0, and every weight is shown as 1.

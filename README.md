@@ -97,7 +97,7 @@ check, and so don't trust the search for weights.
   logarithms where the answer is far from a tie, and integer powers otherwise.
 - That no other order has a lower largest ceiling, which "no order's is lower" and "Like every
   order" both rely on. Every order of up to seven tables is tried, with the model's ceilings, and
-  of nine with the program's own.
+  of nine with the program's own. With tenant columns, it's six and eight.
 - Reading the description, and naming the line of a mistake. Every letter in Unicode is tried
   against its other case.
 - Writing the report, which includes placing each `!` and listing the worst first step first. Random
@@ -106,12 +106,13 @@ check, and so don't trust the search for weights.
 - The exit codes.
 
 **Time.** Typical joins of 40 tables take under a second, and so does a fact table with 200 lookups.
-Several fact tables that share 30 dimensions can take a few seconds. But the searches are exact, and
-exponential at worst, and there's no time limit. These can be slow, and a few more tables make them
-far slower:
-- Four or more fact tables whose shared dimensions have keys of several columns, such as
-  `(tenant, id)`. 25 such tables took up to 96 seconds. If `tenant` is in every table and every
-  key, and is never a whole key, leave it out: the ceilings are the same.
+Several fact tables that share 30 dimensions can take a few seconds. A tenant column, which is one
+that's in every table and every key, adds next to nothing, and nor does a table of tenants. But the
+searches are exact, and exponential at worst, and there's no time limit. These can be slow, and a
+few more tables make them far slower:
+- Four or more fact tables that each share two or more columns with their dimensions, other than a
+  tenant column. A column that's missing from one table, or from the dimensions' keys, isn't one.
+  25 such tables took 7 to 12 seconds.
 - Tables that overlap heavily. 30 that each had a random half of 30 columns took 11 seconds.
 - Weights with a common denominator in the thousands. 35 tables that were built to need one took
   18 seconds.

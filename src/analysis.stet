@@ -6,6 +6,7 @@ import ./description { Description }
 import ./join { Join, Table, TableId, is_order }
 import ./orders
 import ./root { is_at_most }
+import ./tenants
 
 pub data Step {
   joined: List<TableId>,  // the order so far, ending with the table that this step adds
@@ -94,7 +95,13 @@ pub fn analyze(described: Description) -> Analysis {
 
   tables = described.join.tables
   whole = covers.lowest_ceiling(tables)
-  recommended = plan_for(tables, orders.recommend(tables, whole.value))
+  best = if tenants.has_tenant_column(described.join.described) {
+    tenants.recommend(tables, whole.value)
+  } else {
+    orders.recommend(tables, whole.value)
+  }
+
+  recommended = plan_for(tables, best)
   asked = described.orders.map(order => plan_for(tables, order))
   listed = orders.as_listed(tables)
   Analysis {

@@ -1,0 +1,97 @@
+// Orders for a join in which every table has the same column, such as `tenant`.
+//
+// The weights in any ceiling add up to at least 1, so that column is always covered, at no cost.
+// The tables that it determines are then lookups, and their columns are free too. So the ceilings
+// are those of the other tables, without all these columns. The search for an order runs on that
+// smaller join, since here it couldn't tell a dimension or a cross product from any other step.
+import ./join { ColumnId, Table, TableId, is_order, is_selection }
+import ./orders
+import ./root { Root }
+
+// Whether a column is in every table and every key. A table of tenants may have other keys as well.
+pub fn has_tenant_column(described: [Table]) -> Bool {
+  shared_columns(described).any(column => described.all(each => {
+    each.keys.has([column]) or each.keys.all(key => key.has(column))
+  }))
+}
+
+type Split {
+  free: Set<ColumnId>,     // the columns that every table has, and those that they determine
+  lookups: List<TableId>,  // the tables that they determine, in an order that looks each one up
+  others: List<TableId>,
+}
+
+fn Split.new(tables: [Table]) -> Split {
+  claim is_partition(result.others, result.lookups, tables.size)
+
+  var free = shared_columns(tables), others = orders.as_listed(tables), lookups = List<TableId>()
+  while others.find_where(id => has_key_among(tables[id], free)) is some(at) {
+    invariant is_partition(others, lookups, tables.size)
+
+    id = others.remove(at)
+    free.extend(tables[id].columns)
+    lookups.push(id)
+  }
+
+  Split { free, lookups, others }
+}
+
+// Each table is in just one of the lists, once.
+spec fn is_partition(left: [TableId], right: [TableId], table_count: Int) -> Bool {
+  is_selection(left, table_count)
+    and is_selection(right, table_count)
+    and left.size + right.size == table_count
+    and every id in left { not right.has(id) }
+}
+
+// Returns an order whose largest ceiling is the lowest of any, as `orders.recommend` does.
+pub fn recommend(tables: [Table], whole: Root) -> List<TableId> {
+  claim if succeeds { is_order(result, tables.size) }
+
+  Split { free, lookups, others } = Split(tables)
+  if free.is_empty() or others.is_empty() or tables.size <= 2 {
+    return orders.recommend(tables, whole)
+  }
+
+  // With an empty table first, every ceiling is 0.
+  if tables.any(each => each.rows == 0) {
+    return orders.as_listed(tables).sorted_by(id => tables[id].rows)
+  }
+
+  // Once the lookups are set aside, the rest may have another column in common.
+  rest = recommend(others.map(id => without(tables[id], free)), whole)
+  with_lookups(tables, rest.map(at => others[at]), lookups)
+}
+
+// The lookups follow the smaller table of the first step. Their ceilings are then at most its size,
+// which that step's ceiling is never below.
+fn with_lookups(tables: [Table], take order: List<TableId>, lookups: [TableId]) -> List<TableId> {
+  proved require is_partition(order, lookups, tables.size)
+  claim is_order(result, tables.size)
+
+  if order.size >= 2 and tables[order[1]].rows < tables[order[0]].rows { order.swap(0, 1) }
+  var longer = order[..1] + lookups + order[1..]
+
+  // Like any other first step, this one names its tables in the order of the description.
+  if longer[1] < longer[0] { longer.swap(0, 1) }
+  proof join.full_selection_is_order(longer, tables.size)
+  longer
+}
+
+fn shared_columns(tables: [Table]) -> Set<ColumnId> {
+  var shared = Set.of(tables[0].columns)
+  for each in tables[1..] { shared = shared.intersection(Set.of(each.columns)) }
+  shared
+}
+
+fn has_key_among(each: Table, columns: Set<ColumnId>) -> Bool {
+  each.keys.any(key => key.all(column => columns.has(column)))
+}
+
+fn without(each: Table, free: Set<ColumnId>) -> Table {
+  Table {
+    ..each,
+    columns: each.columns.filter(column => not free.has(column)),
+    keys: each.keys.map(key => key.filter(column => not free.has(column))),
+  }
+}
