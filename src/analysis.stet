@@ -143,8 +143,6 @@ fn risky_openings(tables: [Table], whole: Ceiling) -> List<Step> {
 
   var risky = List<Step>()
   for first in 0..tables.size {
-    invariant misses_no_risk(risky, tables, whole, first)
-
     for second in first + 1..tables.size {
       invariant every step in risky { is_risky_opening(step, tables, whole) }
       invariant misses_no_risk(risky, tables, whole, first)

@@ -40,8 +40,6 @@ fn read_statements(text: Str) -> (Join, List<List<Name>>) {
   var scanner = scan.new(text, comments)
   var join = Join(), orders = List<List<Name>>()
   while scanner.skip_to_token() is not none {
-    invariant every names in orders { names.all_distinct(name => name.text) }
-
     if eat_keyword(edit scanner, "table") {
       read_table(edit scanner, edit join)
     } else if eat_keyword(edit scanner, "order") {

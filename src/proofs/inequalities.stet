@@ -10,7 +10,6 @@ proof fn bernoulli(p: Int, q: Int, n: Int) {
   if n > 0 {
     bernoulli(p, q, n - 1)
     lower = q.power(n - 1)
-    prove q.power(n) == q * lower and q.power(n + 1) == q * q * lower
     mul_monotonic(n * p * lower, p.power(n) + (n - 1) * q * lower, p)
 
     // What's left over is n * q^(n - 1) times this square.
@@ -139,8 +138,6 @@ pub proof fn slack_of_powers(a: Int, b: Int, whole: Int, x: Int, y: Int, slack: 
 
   outer = (x + y).power(x + y)
   inner = blend(x, y, x, y)
-  blend_grows(a, b, a, b, x, y)
-  power_grows_with_base(0, a, n)
   power_grows_with_base(
     blend(a, b, x, y) * outer.power(slack),
     inner.power(slack) * whole.power(x + y),
@@ -209,7 +206,6 @@ pub proof fn sum_is_within_whole(
   power_of_sum(outer, degree, spare)
   power_of_sum(inner, degree, spare)
   power_grows_with_base(inner, outer, spare)
-  mul_monotonic(inner.power(slack), blend(a, b, x, y) * outer.power(spare), outer.power(degree))
   powers_commute(x + y, x + y, degree)
   root.power_keeps_order(whole, (x + y).power(degree), x + y)
 }
