@@ -35,9 +35,9 @@
   fewer cross products, or smaller ceilings at the steps that aren't the largest.
 - A tenant column is one that's in every table and every key, though a table that it keys by itself
   may have other keys too. A join with such columns takes about as long as it does without them.
-- With a tenant column, ties are settled as if it weren't there. The tables that it determines, such
-  as a table of tenants, are joined to the smaller table of the first step before any other is. An
-  empty table comes first.
+- With a tenant column, ties are settled without the columns that every table has. The tables that
+  those determine, such as a table of tenants, come at the start, with one other table that's small
+  enough to keep the largest ceiling as low as it can be.
 - The list of first steps that could balloon leaves out cross products.
 - A join of one table has no steps, so its report has no orders.
 - If a step has an empty table, its ceiling is 0, and every weight is shown as 1.
