@@ -110,9 +110,10 @@ Several fact tables that share 30 dimensions can take a few seconds. A tenant co
 that's in every table and every key, adds next to nothing, and nor does a table of tenants. But the
 searches are exact, and exponential at worst, and there's no time limit. These can be slow, and a
 few more tables make them far slower:
-- Four or more fact tables that each share two or more columns with their dimensions, other than a
-  tenant column. A column that's missing from one table, or from the dimensions' keys, isn't one.
-  25 such tables took 7 to 12 seconds.
+- Four or more fact tables whose shared dimensions have keys of several columns, not counting a
+  tenant column. One such join of 25 tables took 12 seconds.
+- Such a warehouse with a column that's nearly a tenant column, but is missing from one table or
+  from the dimensions' keys. 25 tables took 7 to 10 seconds.
 - Tables that overlap heavily. 30 that each had a random half of 30 columns took 11 seconds.
 - Weights with a common denominator in the thousands. 35 tables that were built to need one took
   18 seconds.

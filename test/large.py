@@ -73,7 +73,9 @@ facts = [
 warehouse = [
     table(f"d{i}", rows, ["tenant", f"c{i}"], f"key (tenant, c{i})")
     for i, rows in enumerate(dimension_sizes)
-] + [table(f"f{i}", rows, ["tenant"] + [f"c{j}" for j in ids]) for i, (rows, ids) in enumerate(facts)]
+]
+for i, (rows, ids) in enumerate(facts):
+    warehouse.append(table(f"f{i}", rows, ["tenant"] + [f"c{j}" for j in ids]))
 for tenants in [], [table("tenants", 8, ["tenant"], "key (tenant)")]:
     report = report_on(warehouse + tenants, seconds=5)
     assert report.startswith("The join has at most 128,396,194,751,486,397,492,968 rows")
