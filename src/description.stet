@@ -1,11 +1,11 @@
 // Reads the description of a join:
 //
 //     table orders 1,500,000 rows (order_id, customer_id) key (order_id)
-//     table visits 80,000 rows (customer_id, day) distinct
+//     table visits 80,000 rows (customer_id, day) distinct at most 400 rows per (day)
 //     order visits, orders
 import scan { ParseError, Scanner }
 import unicode
-import ./join { ColumnId, Join, RowCount, Table, TableId, is_order }
+import ./join { ColumnId, Join, Limit, RowCount, Table, TableId, is_order }
 
 pub type Description { pub readonly join: Join, pub readonly orders: List<List<TableId>> }
   claim every order in @orders { is_order(order, @join.tables.size) }
@@ -47,7 +47,9 @@ fn read_statements(text: Str) -> (Join, List<List<Name>>) {
     } else if join.tables.is_empty() {
       fail scanner.error("expected `table`, as in: table users 500 rows (id, city) key (id)")
     } else {
-      fail scanner.error("expected `table` or `order`, or a table's `key` or `distinct`")
+      fail scanner.error(
+        "expected `table` or `order`, or a table's `key` or `distinct`, or `at most`"
+      )
     }
   }
 
@@ -70,6 +72,7 @@ fn on_unfinished_line(text: Str, error: ParseError) -> ParseError {
 fn begins_afresh(text: Str) -> Bool {
   var scanner = scan.new(text, comments)
   if eat_keyword(edit scanner, "key") { return scanner.eat_token("(") }
+  if eat_keyword(edit scanner, "at") { return eat_keyword(edit scanner, "most") }
   for keyword in ["table", "order", "distinct"] {
     if eat_keyword(edit scanner, keyword) {
       return scanner.skip_to_token() is none or (scanner.peek() is some(c) and is_name_char(c))
@@ -133,8 +136,9 @@ fn read_table(edit scanner: Scanner, edit join: Join) {
     columns.push(id)
   }
 
-  keys = read_keys(edit scanner, join, name, columns)
-  join.add_table(Table { name: name.text, rows, columns, keys })
+  var added = Table { name: name.text, rows, columns, keys: [] }
+  read_keys_and_limits(edit scanner, join, edit added)
+  join.add_table(added)
 }
 
 fn clash_message(join: Join, table_name: Name, later: Name, earlier: ColumnId) -> Text {
@@ -144,25 +148,53 @@ fn clash_message(join: Join, table_name: Name, later: Name, earlier: ColumnId) -
     + "spell them alike to join them, or rename one"
 }
 
-fn read_keys(
-  edit scanner: Scanner,
-  join: Join,
-  table_name: Name,
-  columns: [ColumnId],
-) -> List<List<ColumnId>> {
-  var keys = List<List<ColumnId>>()
+fn read_keys_and_limits(edit scanner: Scanner, join: Join, edit owner: Table) {
+  claim owner.columns == old owner.columns
+
+  var limited = Set<List<ColumnId>>()
   loop {
+    _ = scanner.skip_to_token()
+    start = scanner.offset()
     if eat_keyword(edit scanner, "distinct") {
-      keys.push(copy columns)
+      owner.keys.push(owner.columns)
     } else if eat_keyword(edit scanner, "key") {
-      names = read_column_list(edit scanner)
-      keys.push(names.map(name => {
-        if join.find_column(name.text) is some(column) and columns.has(column) { return column }
-        fail scanner.error_at(name.offset, "{table_name.text} has no column called {name.text}")
-      }))
+      owner.keys.push(read_own_columns(edit scanner, join, owner))
+    } else if eat_keyword(edit scanner, "at") {
+      rows = read_limit_size(edit scanner)
+      columns = read_own_columns(edit scanner, join, owner)
+      if not limited.add(columns.sorted()) {
+        fail scanner.error_at(start, "{owner.name} already has a limit on these columns")
+      }
+
+      if rows == 1 { owner.keys.push(columns) } else { owner.limits.push(Limit { rows, columns }) }
     } else {
-      return keys
+      return
     }
+  }
+}
+
+fn read_own_columns(edit scanner: Scanner, join: Join, owner: Table) -> List<ColumnId> {
+  names = read_column_list(edit scanner)
+  names.map(name => {
+    if join.find_column(name.text) is some(column) and owner.columns.has(column) { return column }
+    fail scanner.error_at(name.offset, "{owner.name} has no column called {name.text}")
+  })
+}
+
+// Reads what comes between a limit's `at` and its columns.
+fn read_limit_size(edit scanner: Scanner) -> RowCount {
+  expect_limit_word(edit scanner, "most")
+  _ = scanner.skip_to_token()
+  start = scanner.offset()
+  rows = read_size(edit scanner)
+  if rows == 0 { fail scanner.error_at(start, "a limit has to be at least 1") }
+  expect_limit_word(edit scanner, "per")
+  rows
+}
+
+fn expect_limit_word(edit scanner: Scanner, word: Str) {
+  if not eat_keyword(edit scanner, word) {
+    fail scanner.error("expected `{word}`, as in: at most 5 rows per (order_id)")
   }
 }
 

@@ -34,6 +34,47 @@ test "each table with no key gets its own row number" {
   expect join.described.all(each => each.columns == [0] and each.keys.is_empty())
 }
 
+test "reads limits among the keys, and keeps a limit of 1 as a key" {
+  join = parse("""
+    table r 9 rows (a, b, c) at most 1,500 rows per (b, a) key (a)
+      at most 1 row per (c) distinct at most 2 rows per (a)
+    table s 9 rows (a) at most 3 rows per (a)
+    """).join
+  expect join.tables[0].keys == [[0], [2], [0, 1, 2]]
+  expect join.tables[0].limits
+    == [Limit { rows: 1_500, columns: [1, 0] }, Limit { rows: 2, columns: [0] }]
+  expect join.described[1].keys.is_empty()
+  expect join.tables[1].limits == [Limit { rows: 3, columns: [0] }]
+}
+
+test "a limit's words may be names" {
+  name = each("at", "most", "per")
+  text = "table\n{name} 5 rows (\n{name}) at\nmost\n2\nrows\nper\n({name}) order\n{name}"
+  expect parse(text).join.tables[0].limits == [Limit { rows: 2, columns: [0] }]
+}
+
+test "each mistake in a limit is named, with its place" {
+  (rest, error) = each(
+    ("at most 0 rows per (a)", "2:9: a limit has to be at least 1"),
+    ("at most 1,5 rows per (a)", "2:9: expected a size, such as 1500 rows or 1,500 rows"),
+    ("at most 2 per (a)", "2:9: expected a size, such as 1500 rows or 1,500 rows"),
+    ("at most 9223372036854775808 rows", "2:9: a size can't be above 9,223,372,036,854,775,807"),
+    ("at least 2 rows per (a)", "2:4: expected `most`, as in: at most 5 rows per (order_id)"),
+    ("at most 2 rows (a)", "2:16: expected `per`, as in: at most 5 rows per (order_id)"),
+    ("at most 2 rows per ()", "2:21: expected the name of a column"),
+    ("at most 2 rows per (a, a)", "2:24: a is listed twice"),
+    ("at most 2 rows\nper (c)", "3:6: r has no column called c"),
+  )
+
+  expect error_in("table r 5 rows (a, b)\n{rest}") == error
+}
+
+test "a table's second limit on the same columns is refused, even if one of them is a key" {
+  text = "table r 50 rows (a, b, c) at most {each(1, 3)} rows per (a, b) key (c)\n"
+    + "  at most {each(1, 3)} rows per ({each("a, b", "b, a")})"
+  expect error_in(text) == "2:3: r already has a limit on these columns"
+}
+
 test "names may be keywords or use any letters, and keep their case" {
   join = parse(
     "\u{feff}table order 5 rows (key, Table, größe)\r\nkey (key) key (Table) order order"
@@ -250,7 +291,7 @@ test "each mistake is named, with its place" {
   expect error_in("table r 5 rows (a b)") == "1:19: expected a comma or `)`"
   expect error_in("table r 5 rows (a, a)") == "1:20: a is listed twice"
   expect error_in("table r 5 rows (a) unique (a)")
-    == "1:20: expected `table` or `order`, or a table's `key` or `distinct`"
+    == "1:20: expected `table` or `order`, or a table's `key` or `distinct`, or `at most`"
 
   r = "table r 5 rows (a)\n"
   expect error_in(r + r) == "2:7: there's already a table called r"
@@ -294,6 +335,9 @@ const mistakes: List<Text> = [
   "table x 5 rows (a) key (b)",
   "table x 5 rows (a) key ()",
   "table x 5 rows (a) primary key (a)",
+  "table x 5 rows (a) at most 0 rows per (a)",
+  "table x 5 rows (a) at most 2 rows per (b)",
+  "table x 5 rows (a) at most 2 rows per (a) at most 3 rows per (a)",
   "tabel x 5 rows (a)",
   "order t0",
   "order t0, t1, t1",
@@ -315,10 +359,10 @@ test "a mistake is reported on its own line, wherever that is" (seed: u32) {
 }
 
 test "a line that's cut off anywhere is whole, or is blamed, whatever follows it" {
-  line = each("table x 1,500 rows (a, b) key (a, b) distinct", "order r, s")
+  line = each("table x 1,500 rows (a, b) key (a, b) at most 20 rows per (b) distinct", "order r, s")
   statements: List<Text> = ["", "table t 5 rows (a)", "order s, r"]
   followers = if line.starts_with("table") {
-    statements + ["key (a)", "distinct"]
+    statements + ["key (a)", "distinct", "at most 2 rows per (a)"]
   } else {
     statements
   }

@@ -1,4 +1,4 @@
-// What's known about a join: its tables' sizes, columns and keys, but none of their rows.
+// What's known about a join: its tables' sizes, columns, keys and limits, but none of their rows.
 import ./names
 
 pub type RowCount = Int where it >= 0
@@ -9,11 +9,16 @@ pub type ColumnId = Size
 // A position in a list of tables.
 pub type TableId = Size
 
+// No more than this many of a table's rows, counting repeats, agree on all the columns. A limit of
+// 1 is kept as a key.
+pub data Limit { rows: RowCount, columns: List<ColumnId> } where rows >= 2
+
 pub data Table {
   name: Text,
   rows: RowCount,
   columns: List<ColumnId>,
   keys: List<List<ColumnId>>,  // No two rows agree on all the columns of a key.
+  limits: List<Limit> = [],
 }
 
 // A table that's described with no key may repeat a row. It gets a column of its own that numbers
@@ -116,6 +121,7 @@ pub spec fn adds_row_numbers(described: [Table], tables: [Table]) -> Bool {
         and each.rows == described[id].rows
         and each.columns == described[id].columns + [number]
         and each.keys == [[number]]
+        and each.limits == described[id].limits
         and not described[id].columns.has(number)
         and every other in 0..tables.size { other == id or not tables[other].columns.has(number) }
     } else {
