@@ -2,6 +2,7 @@
 // check in this module, so the code that searches for weights doesn't have to be trusted.
 import big { Nat }
 import ./join { ColumnId, Table, TableId }
+import ./places { Place, are_factors, are_places, factors_of }
 import ./root { Degree, Root }
 
 // One use of a key: once its columns are known, so is the table's row, and so are all its columns.
@@ -24,29 +25,42 @@ pub data Cover {
 
 pub type Ceiling {
   pub readonly tables: List<Table>,
+  pub readonly places: List<Place>,   // for the limits that it uses
+  pub readonly factors: List<Table>,  // the tables and then those limits, which is what has weights
   pub readonly cover: Cover,
   pub readonly value: Root,
 }
-  claim is_cover(@tables, @cover)
+  claim are_places(@tables, @places) and are_factors(@factors, @tables, @places)
+  claim is_cover(@factors, @cover)
 
-  // The value is the product of the sizes, each raised to its weight.
+  // The value is the product of the sizes and limits, each raised to its weight.
   claim @value.degree == @cover.denominator
-  claim @value.radicand.value() == weighted_product(sizes(@tables), @cover.weights, @tables.size)
+  claim @value.radicand.value() == weighted_product(sizes(@factors), @cover.weights, @factors.size)
 
-// Returns none if the cover leaves anything unaccounted for.
-pub fn Ceiling.checked(take tables: List<Table>, take cover: Cover) -> Ceiling? {
-  claim (result is not none) == is_cover(old tables, old cover)
-  claim if result is some(ceiling) { ceiling.tables == old tables and ceiling.cover == old cover }
+// Returns none if the cover leaves anything unaccounted for, or a place isn't a real one.
+pub fn Ceiling.checked(
+  take tables: List<Table>,
+  take cover: Cover,
+  take places: List<Place> = [],
+) -> Ceiling? {
+  claim (result is not none)
+    == (are_places(old tables, old places)
+      and is_cover(factors_of(old tables, old places), old cover))
+  claim if result is some(ceiling) {
+    ceiling.tables == old tables and ceiling.cover == old cover and ceiling.places == old places
+  }
 
-  if not check_cover(tables, cover) { return none }
+  if not are_places(tables, places) { return none }
+  factors = factors_of(tables, places)
+  if not check_cover(factors, cover) { return none }
 
   var product = Nat.from_u64(1)
-  for id, each in tables {
+  for id, each in factors {
     product = product.mul(root.raise(Nat.from_u64(u64(each.rows)), cover.weights[id].numerator))
   }
 
   value = Root(product, cover.denominator)
-  Ceiling { tables, cover, value }
+  Ceiling { tables, places, factors, cover, value }
 }
 
 pub spec fn sizes(tables: [Table]) -> [Int] { tables.map(each => Int(each.rows)) }

@@ -1,4 +1,5 @@
 import ./description
+import ./join { Limit }
 
 const triangle = """
   table r 100 rows (a, b) distinct
@@ -58,4 +59,28 @@ test "a weight counts toward what its table determines, and nothing else" {
 test "a key has to be made of its table's own columns" {
   tables = [Table { name: "r", rows: 5, columns: [0], keys: [[1]] }]
   expect not is_chain(tables, [0, 1], by_first_key([0]))
+}
+
+const limited = """
+  table items 400 rows (item_id, order_id) key (item_id)
+  table payments 120 rows (payment_id, order_id) key (payment_id) at most 5 rows per (order_id)
+  """
+
+// The cover looks up items by its key, payments by its limit, and then the limit's own table.
+fn verdict_with(place: Place, numerators: [Size]) -> Text {
+  var cover = cover_of(numerators, 1, [0, place.column], [0, 1, 2])
+  cover.lookups[1].key_index = 1
+  tables = description.parse(limited).join.tables
+  ceiling = Ceiling.checked(tables, cover, [place]) else return "refused"
+  ceiling.value.floor.decimal()
+}
+
+test "a limit's weight covers its place, which has to be a new column for a real limit" {
+  place = places.all_places(description.parse(limited).join.tables)[0]
+  expect verdict_with(place, [1, 0, 1]) == "2000"
+  expect verdict_with(place, [1, 0, 0]) == "refused"
+  expect verdict_with(place, [0, 0, 1]) == "refused"
+  expect verdict_with(Place { ..place, column: 1 }, [1, 0, 0]) == "refused"
+  expect verdict_with(Place { ..place, limit: Limit { rows: 4, columns: [1] } }, [1, 0, 1])
+    == "refused"
 }

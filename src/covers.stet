@@ -41,9 +41,9 @@ pub fn lowest_ceiling(tables: [Table]) -> Ceiling {
 }
 
 fn Search.new(tables: [Table]) -> Search {
-  var column_count: Size = 0, key_columns = Set<ColumnId>()
+  column_count = join.column_count(tables)
+  var key_columns = Set<ColumnId>()
   for each in tables {
-    for column in each.columns { column_count = max(column_count, column + 1) }
     for key in each.keys { key_columns.extend(key) }
   }
 

@@ -1,13 +1,14 @@
 // The theorem that the command rests on: no data can exceed a ceiling. It's the bound of Atserias,
-// Grohe and Marx, with keys. Nothing here runs. This file says what the theorem means, and
-// proofs/counting.stet says why it's true.
-part proofs/counting, proofs/repeats
+// Grohe and Marx, with keys and limits. Nothing here runs. This file says what the theorem means,
+// and proofs/counting.stet says why it's true.
+part proofs/counting, proofs/limits, proofs/repeats
 
 import ./analysis { Analysis, Step }
 import ./ceiling { Ceiling, Cover, Lookup, Weight, is_chain, is_cover, is_known, sizes }
 import ./ceiling { weight_on, weighted_product }
-import ./join { ColumnId, Table, TableId, adds_row_numbers, is_selection, row_number_of }
+import ./join { ColumnId, Limit, Table, TableId, adds_row_numbers, is_selection, row_number_of }
 import ./orders
+import ./places { Place }
 import ./proofs/inequalities
 import ./root
 
@@ -35,6 +36,19 @@ pub spec fn respects(database: Database, tables: [Table]) -> Bool {
   }
 }
 
+pub spec fn respects_limits(database: Database, tables: [Table]) -> Bool {
+  database.tables.size == tables.size and every id, rows in database.tables {
+    every limit in tables[id].limits { stays_within(rows, limit) }
+  }
+}
+
+// No more rows than the limit allows, counting repeats, agree on its columns.
+pub spec fn stays_within(rows: [Row], limit: Limit) -> Bool {
+  every row in rows {
+    rows.count(other => agree(row, other, limit.columns)) <= limit.rows
+  }
+}
+
 // The row takes one row from each table, and matches it in all of that table's columns.
 pub spec fn is_in_join(joined: Joined, database: Database, tables: [Table]) -> Bool {
   joined.sources.size == tables.size
@@ -53,7 +67,8 @@ pub spec fn is_result(rows: [Joined], database: Database, tables: [Table]) -> Bo
 
 // The data only has to fit the tables as they're described, so one with no key may repeat rows.
 pub proof fn no_data_exceeds_the_whole_join(found: Analysis, database: Database, rows: [Joined]) {
-  require respects(database, found.join.described), is_result(rows, database, found.join.described)
+  require respects(database, found.join.described), respects_limits(database, found.join.described)
+  require is_result(rows, database, found.join.described)
   claim rows.size <= found.whole.value.floor.value()
 
   repeats_are_allowed_for(found.join.described, found.whole, database, rows)
@@ -69,7 +84,8 @@ pub proof fn no_data_exceeds_a_step(
   spec tables = selected(found.join.described, step.joined.sorted())
 
   require is_reported(step, found)
-  require respects(database, tables), is_result(rows, database, tables)
+  require respects(database, tables), respects_limits(database, tables)
+  require is_result(rows, database, tables)
 
   claim rows.size <= step.ceiling.value.floor.value()
 
@@ -96,15 +112,25 @@ pub spec fn selected(tables: [Table], ids: [TableId]) -> [Table] {
 }
 
 pub proof fn no_data_exceeds_a_ceiling(bound: Ceiling, database: Database, rows: [Joined]) {
-  require respects(database, bound.tables), is_result(rows, database, bound.tables)
+  require respects(database, bound.tables), respects_limits(database, bound.tables)
+  require is_result(rows, database, bound.tables)
   claim rows.size <= bound.value.floor.value()
 
-  count_is_bounded(bound.tables, bound.cover, database, rows)
+  limits_are_allowed_for(bound, database, rows)
+}
+
+// A ceiling that uses no limit has just its tables as factors, so it holds even if limits are
+// wrong.
+pub proof fn no_data_exceeds_the_factors(bound: Ceiling, database: Database, rows: [Joined]) {
+  require respects(database, bound.factors), is_result(rows, database, bound.factors)
+  claim rows.size <= bound.value.floor.value()
+
+  count_is_bounded(bound.factors, bound.cover, database, rows)
   product_grows_with_bases(
     usage(database, rows),
-    sizes(bound.tables),
+    sizes(bound.factors),
     bound.cover.weights,
-    bound.tables.size,
+    bound.factors.size,
   )
   power_grows_with_base(
     min(bound.value.floor.value() + 1, rows.size),
@@ -133,4 +159,15 @@ pub proof fn rows_may_repeat(visits: Table) {
   spec database = Database { tables: [[row, row]] }
   spec rows = [Joined { row, sources: [0] }, Joined { row, sources: [1] }]
   claim respects(database, [visits]) and is_result(rows, database, [visits])
+}
+
+// They can be met by a table that reaches its limit, and has more rows than that in all.
+pub proof fn a_limit_may_be_reached(payments: Table, limit: Limit) {
+  require payments.rows == 3, payments.columns == [0], payments.keys.is_empty()
+  require payments.limits == [limit], limit.rows == 2, limit.columns == [0]
+
+  spec row = Row { values: [7] }
+  spec database = Database { tables: [[row, row, Row { values: [8] }]] }
+  claim respects(database, [payments]) and respects_limits(database, [payments])
+  claim not stays_within([row, row, row], limit)
 }

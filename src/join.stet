@@ -107,6 +107,16 @@ pub fn Join.add_table(edit self, added: Table) {
   @tables.push(numbered)
 }
 
+// One more than the highest column that any of the tables has.
+pub fn column_count(tables: [Table]) -> Size {
+  var count: Size = 0
+  for each in tables {
+    for column in each.columns { count = max(count, column + 1) }
+  }
+
+  count
+}
+
 pub spec fn are_named(ids: [ColumnId], columns: [Column]) -> Bool {
   every id in ids { id < columns.size and columns[id] is :named(_) }
 }

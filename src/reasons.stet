@@ -1,4 +1,5 @@
-// Picks the reason that the report gives for each column of a ceiling.
+// Picks the reason that the report gives for each column of a ceiling. The tables here are the
+// ceiling's factors, so they include the limits that it uses.
 import ./ceiling { Ceiling, Lookup, is_known, weight_on }
 import ./join { ColumnId, TableId }
 
@@ -8,7 +9,7 @@ pub data Coverage { holders: List<TableId>, through_keys: List<TableId> }
 
 pub type Reason = covered(Coverage) | determined(Lookup)
 
-// The column has to be in one of the ceiling's tables.
+// The column has to be in one of the ceiling's factors.
 pub fn reason_for(bound: Ceiling, column: ColumnId) -> Reason {
   claim match result {
     :covered(coverage) => covers_in_full(coverage, bound, column)
@@ -36,9 +37,14 @@ pub spec fn are_contributors(
   hold_it: Bool,
 ) -> Bool {
   ids.all_distinct(id => id) and every id in ids {
-    id < bound.tables.size
-      and bound.tables[id].columns.has(column) == hold_it
-      and is_known(bound.tables, bound.tables[id].columns, bound.cover.weights[id].lookups, column)
+    id < bound.factors.size
+      and bound.factors[id].columns.has(column) == hold_it
+      and is_known(
+        bound.factors,
+        bound.factors[id].columns,
+        bound.cover.weights[id].lookups,
+        column,
+      )
   }
 }
 
@@ -49,7 +55,7 @@ pub spec fn total_numerator(ids: [TableId], bound: Ceiling) -> Int {
 // The key is a real one, of a table that has the column. The key's own columns are all nearer to
 // being covered, so reasons never go in a circle.
 pub spec fn determines(lookup: Lookup, bound: Ceiling, column: ColumnId) -> Bool {
-  found = bound.tables.get(lookup.table_id) else return false
+  found = bound.factors.get(lookup.table_id) else return false
   key = found.keys.get(lookup.key_index) else return false
   found.columns.has(column) and every part in key {
     found.columns.has(part) and distance(bound, part) < distance(bound, column)
@@ -65,7 +71,7 @@ pub spec fn distance(bound: Ceiling, column: ColumnId) -> Int {
 }
 
 fn first_lookup(bound: Ceiling, column: ColumnId) -> Size? {
-  bound.cover.lookups.find_where(each => bound.tables[each.table_id].columns.has(column))
+  bound.cover.lookups.find_where(each => bound.factors[each.table_id].columns.has(column))
 }
 
 // Tables that only determine the column are listed if the others fall short.
@@ -74,18 +80,18 @@ fn coverage_of(bound: Ceiling, column: ColumnId) -> Coverage {
   claim covers_in_full(result, bound, column)
 
   var holders = List<TableId>(), through_keys = List<TableId>(), holders_total = 0
-  for id, each in bound.tables {
+  for id, each in bound.factors {
     invariant holders.all(other => other < id) and through_keys.all(other => other < id)
     invariant holders_total == total_numerator(holders, bound)
     invariant holders_total + total_numerator(through_keys, bound)
-      == weight_on(bound.tables, bound.cover.weights, column, id)
+      == weight_on(bound.factors, bound.cover.weights, column, id)
 
     weight = bound.cover.weights[id]
     if weight.numerator == 0 { continue }
     if each.columns.has(column) {
       holders.push(id)
       holders_total += weight.numerator
-    } else if is_known(bound.tables, each.columns, weight.lookups, column) {
+    } else if is_known(bound.factors, each.columns, weight.lookups, column) {
       through_keys.push(id)
     }
   }

@@ -9,7 +9,8 @@ proof fn repeats_are_allowed_for(
   rows: [Joined],
 ) {
   require adds_row_numbers(described, bound.tables)
-  require respects(database, described), is_result(rows, database, described)
+  require respects(database, described), respects_limits(database, described)
+  require is_result(rows, database, described)
   claim rows.size <= bound.value.floor.value()
 
   numbers = number_columns(described, bound.tables)
@@ -17,6 +18,7 @@ proof fn repeats_are_allowed_for(
   numbered = numbered_database(database, numbers, width)
   results = rows.map(joined => numbered_result(joined, numbers, width))
   numbering_respects_keys(described, bound.tables, database, width)
+  numbering_respects_limits(described, bound.tables, database, width)
   prove every joined in rows {
     is_in_join(numbered_result(joined, numbers, width), numbered, bound.tables)
   } by {
@@ -99,6 +101,50 @@ proof fn numbering_respects_keys(
 ) {
   require adds_row_numbers(described, tables), respects(database, described), width > 1 << 56
   claim respects(numbered_database(database, number_columns(described, tables), width), tables)
+}
+
+proof fn numbering_respects_limits(
+  described: [Table],
+  tables: [Table],
+  database: Database,
+  width: Int,
+) {
+  require adds_row_numbers(described, tables), respects_limits(database, described), width > 1 << 56
+
+  spec numbers = number_columns(described, tables)
+  claim respects_limits(numbered_database(database, numbers, width), tables)
+
+  prove every id, rows in database.tables {
+    every limit in tables[id].limits {
+      stays_within(numbered_rows(rows, numbers[id], width), limit)
+    }
+  } by {
+    numbering_stays_within(rows, numbers[id], limit, width)
+  }
+}
+
+proof fn numbering_stays_within(rows: [Row], number_column: Int, limit: Limit, width: Int) {
+  require stays_within(rows, limit), width > 1 << 56
+
+  spec numbered = numbered_rows(rows, number_column, width)
+  claim stays_within(numbered, limit)
+
+  prove every at, row in numbered {
+    numbered.count(other => agree(row, other, limit.columns)) <= limit.rows
+  } by {
+    fewer_agree(numbered, rows, at, limit.columns, rows.size)
+    agreeing_is_a_count(numbered, row, limit.columns, rows.size)
+    agreeing_is_a_count(rows, rows[at], limit.columns, rows.size)
+  }
+}
+
+proof fn fewer_agree(fine: [Row], coarse: [Row], at: Int, columns: [ColumnId], count: Int) {
+  require fine.size == coarse.size, 0 <= at < fine.size
+  require every other, row in fine {
+    if agree(fine[at], row, columns) { agree(coarse[at], coarse[other], columns) }
+  }
+
+  claim agreeing(fine, fine[at], columns, count) <= agreeing(coarse, coarse[at], columns, count)
 }
 
 proof fn numbering_keeps_result(
