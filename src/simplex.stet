@@ -19,7 +19,7 @@ type Entry = i32
 // A row has an entry for each column of the join, one for each table, and a last one for the
 // objective's denominator. The tables' entries are also the multiples in the row's right-hand side.
 // Each row is kept in its own lowest terms, so that unrelated tables don't make its entries grow.
-type Tableau {
+pub type Tableau {
   rows: List<List<Entry>>,  // one for each table
   objective: List<Entry>,
   basis: List<Size>,
@@ -29,23 +29,72 @@ type Tableau {
 // `holders[column][table]` says whether the table's weight counts toward the column. No size may be
 // 0, and each column needs a holder.
 pub fn cheapest_weights(sizes: [RowCount], holders: [List<Bool>]) -> Fractions {
-  require not sizes.has(0)
   require holders.all(column => column.size == sizes.size and column.has(true))
 
-  // Always choosing the first candidate is Bland's rule, which keeps ties from making a cycle.
   var tableau = Tableau(sizes.size, holders)
-  while tableau.objective.find_where(entry => entry < 0) is some(entering) {
-    tableau.pivot(tableau.tightest_row(sizes, entering), entering)
+  tableau.solve(sizes)
+}
+
+// Returns the cheapest weights for the columns so far. The sizes have to be the same each time.
+pub fn Tableau.solve(edit self, sizes: [RowCount]) -> Fractions {
+  require not sizes.has(0)
+
+  // Always choosing the first candidate is Bland's rule, which keeps ties from making a cycle.
+  while @objective.find_where(entry => entry < 0) is some(entering) {
+    @pivot(@tightest_row(sizes, entering), entering)
   }
 
-  last = tableau.objective.size - 1
+  last = @objective.size - 1
   Fractions {
-    numerators: tableau.objective[holders.size..last].map(weight => Size(weight)),
-    denominator: tableau.objective[last],
+    numerators: @objective[@column_count..last].map(weight => Size(weight)),
+    denominator: @objective[last],
   }
 }
 
-fn Tableau.new(table_count: Size, holders: [List<Bool>]) -> Tableau {
+// Adds one more column to cover. The next `solve` goes on from the last one's answer.
+pub fn Tableau.add_column(edit self, holders: [Bool]) {
+  require holders.size == @rows.size and holders.has(true)
+
+  at = @column_count
+  for edit row in @rows { insert_entry(edit row, at, holders) }
+  insert_entry(edit @objective, at, holders)
+  for edit variable in @basis {
+    if variable >= at { variable += 1 }
+  }
+
+  @column_count += 1
+}
+
+// A row's entries from `at` on say how much of each of the first tableau's rows it's made of.
+fn insert_entry(edit row: List<Entry>, at: Size, holders: [Bool]) {
+  var entry = -Int(row[row.size - 1])
+  for id, holds in holders {
+    if holds { entry += row[at + id] }
+  }
+
+  row.insert(at, Entry.of(entry) else fail ExponentTooLarge {})
+}
+
+// Whether the sizes have a lower product with these weights than with the rival's.
+pub fn is_cheaper(sizes: [RowCount], weights: Fractions, rival: Fractions) -> Bool {
+  exponents = List.filled_by(sizes.size, id => {
+    weights.numerators[id] * rival.denominator - rival.numerators[id] * weights.denominator
+  })
+
+  compare_with_one(sizes, exponents) < 0
+}
+
+// Whether the holders' weights add up to at least 1.
+pub fn Fractions.add_up(self, holders: [Bool]) -> Bool {
+  var total = 0
+  for id, holds in holders {
+    if holds { total += @numerators[id] }
+  }
+
+  total >= @denominator
+}
+
+pub fn Tableau.new(table_count: Size, holders: [List<Bool>]) -> Tableau {
   width = holders.size + table_count + 1
   rows = List.filled_by(table_count, id => List.filled_by(width, at => {
     Entry(if at < holders.size { holders[at][id] } else { at - holders.size == id })

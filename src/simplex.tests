@@ -39,13 +39,35 @@ test "no weights in sixths are cheaper" (sizes: [SmallSize; 4], columns: [Holder
   holders = columns.map(bits => List.filled_by(4, id => ((bits >> id) & 1) == 1))
   found = cheapest_weights(sizes.map(size => RowCount(size)), holders)
   expect 6 % found.denominator == 0
-  sixths = found.numerators.map(numerator => numerator * 6 / found.denominator)
+  sixths = in_sixths(found)
   expect covers(holders, sixths)
 
   for code in 0..7 * 7 * 7 * 7 {
     other = [code % 7, code / 7 % 7, code / 49 % 7, code / 343]
     if covers(holders, other) { expect product(sizes, sixths) <= product(sizes, other) }
   }
+}
+
+test "columns that are added one at a time get weights that are just as cheap" (
+  sizes: [SmallSize; 4],
+  columns: [HolderBits; 5],
+) {
+  rows = sizes.map(size => RowCount(size))
+  holders = columns.map(bits => List.filled_by(4, id => ((bits >> id) & 1) == 1))
+  var tableau = Tableau(4, []), before = Fractions { numerators: [0, 0, 0, 0], denominator: 1 }
+  for at, column in holders {
+    tableau.add_column(column)
+    found = tableau.solve(rows)
+    cost = product(sizes, in_sixths(found))
+    expect covers(holders[..at + 1], in_sixths(found))
+    expect cost == product(sizes, in_sixths(cheapest_weights(rows, holders[..at + 1])))
+    expect is_cheaper(rows, before, found) == (product(sizes, in_sixths(before)) < cost)
+    before = found
+  }
+}
+
+fn in_sixths(weights: Fractions) -> List<Int> {
+  weights.numerators.map(numerator => numerator * 6 / weights.denominator)
 }
 
 fn covers(holders: [List<Bool>], sixths: [Int]) -> Bool {
