@@ -2,11 +2,14 @@
 //
 // A column needs no weight if keys determine it from columns that have. Keys may offer several such
 // choices of columns to cover, so this is a branch-and-bound search over them.
+part cuts
+
 import big { Nat }
 import ./ceiling { Ceiling, Cover, Lookup, Weight }
 import ./join { ColumnId, Table }
+import ./places { Place }
 import ./root { Root }
-import ./simplex { Fractions }
+import ./simplex { Fractions, Tableau }
 
 // All that follows from some columns by way of keys.
 type Closure { known: List<Bool>, lookups: List<Lookup> }
@@ -22,6 +25,22 @@ type Search {
   column_count: Size,
   groups: List<Group>,
   reaches: List<Closure>,  // what a row of each table determines
+}
+
+// The value of the lowest ceiling, without the work of finding its reasons.
+pub fn lowest_value(tables: [Table]) -> Root {
+  offered = useful_places(tables)
+  if offered.is_empty() { return lowest_ceiling(tables).value }
+
+  factors = places.factors_of(tables, offered)
+  search = Search(factors)
+  search.value_of(search.cheapest_by_cuts())
+}
+
+// A limit can't lower a ceiling of 0, and says nothing unless it's below its table's size.
+fn useful_places(tables: [Table]) -> List<Place> {
+  if tables.any(each => each.rows == 0) { return [] }
+  places.all_places(tables).filter(place => place.limit.rows < tables[place.owner].rows)
 }
 
 pub fn lowest_ceiling(tables: [Table]) -> Ceiling {

@@ -1,6 +1,7 @@
 import random
 import ./model { determined }
 import ./samples { any_description, random_description, tables_in, tangled_description }
+import ./samples { schema_description, with_limits }
 
 fn ceiling_of(text: Str) -> Text { lowest_ceiling(tables_in(text)).value.floor.decimal() }
 
@@ -112,6 +113,69 @@ test "nor when the best weights are in quarters, fifths or finer" {
   }
 
   expect checked >= 20
+}
+
+fn floor_of(text: Str) -> Text { lowest_value(tables_in(text)).floor.decimal() }
+
+test "a limit multiplies a ceiling in place of its table's size" {
+  shop = """
+    table items 4,000,000 rows (item_id, order_id) key (item_id)
+    table payments 1,200,000 rows (payment_id, order_id) key (payment_id)
+    """
+  expect floor_of(shop) == "4800000000000"
+  expect floor_of(shop + " at most 5 rows per (order_id)") == "20000000"
+}
+
+test "no weights on the tables and limits give a lower ceiling" (seed: u32) {
+  var rng = random.new(seed)
+  text = any_description(edit rng, 2 + Int(seed % 4))
+  tables = tables_in(with_limits(edit rng, text, 1 + rng.below(4)))
+  expect model.compare(model.value_of(lowest_value(tables)), model.lowest_value(tables)) == 0
+}
+
+test "cuts never hide the lowest ceiling" {
+  set_time_limit(120s)
+  var rng = random.new(1)
+  for _ in 0..200 {
+    plain = any_description(edit rng, 7)
+    _ = checked_value(with_limits(edit rng, plain, 6))
+    _ = checked_value(schema_description(edit rng, 9))
+  }
+}
+
+test "nor where limits compete with fractional weights" {
+  set_time_limit(120s)
+  var rng = random.new(1), lowered_fractions = 0
+  for _ in 0..3_000 {
+    plain = tangled_description(edit rng, 6)
+    before = lowest_value(tables_in(plain))
+    if before.degree == 1 { continue }
+    after = checked_value(with_limits(edit rng, plain, 1 + rng.below(4)))
+    lowered_fractions += Int(after.degree > 1 and after.compare(before) < 0)
+  }
+
+  expect lowered_fractions >= 20
+}
+
+// The model is too slow for these, but the search without cuts can take limits as tables.
+fn checked_value(text: Str) -> Root {
+  tables = tables_in(text)
+  found = lowest_value(tables)
+  factors = places.factors_of(tables, places.all_places(tables))
+  expect found.compare(lowest_value(factors.map(each => Table { ..each, limits: [] }))) == 0
+  found
+}
+
+test "adding a limit, or lowering one, never raises a ceiling" (seed: u32) {
+  var rng = random.new(seed)
+  var text = any_description(edit rng, 2 + Int(seed % 6))
+  for _ in 0..8 {
+    added = with_limits(edit rng, text, 1)
+    lowered = added.replace("most 2 ", "most 1 ").replace("most 8 ", "most 2 ")
+    expect lowest_value(tables_in(added)).compare(lowest_value(tables_in(text))) <= 0
+    expect lowest_value(tables_in(lowered)).compare(lowest_value(tables_in(added))) <= 0
+    text = lowered
+  }
 }
 
 fn expect_lowest_corner(tables: [Table]) {

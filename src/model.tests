@@ -28,20 +28,38 @@ pub fn determined(tables: [Table], take columns: Set<ColumnId>) -> Set<ColumnId>
   columns
 }
 
-// Whichever columns are covered, the cheapest weights for them are at a corner: k tables have a
+// Whichever columns are covered, the cheapest weights for them are at a corner: k bases have a
 // weight, and those add up to exactly 1 on k of the columns. So this tries every such corner.
-pub fn lowest_value(tables: [Table]) -> Value {
-  if tables.any(each => each.rows == 0) { return Value { radicand: Nat.zero(), degree: 1 } }
+pub fn lowest_value(given: [Table]) -> Value {
+  if given.any(each => each.rows == 0) { return Value { radicand: Nat.zero(), degree: 1 } }
 
-  columns = Set.of(tables.flat_map(each => each.columns)).keys()
-  reaches = tables.map(each => determined(tables, Set.of(each.columns)))
+  // A limit's place is one more column of its table, and makes a key with the limit's columns. The
+  // limit's weight counts toward that place alone.
+  var tables = copy given, columns = Set.of(given.flat_map(each => each.columns)).keys()
+  var bases = List<Int>(), reaches = List<Set<ColumnId>>()
+  for id, each in given {
+    for limit in each.limits {
+      place: ColumnId = 1 + (columns.max() else panic("a table has a column"))
+      columns.push(place)
+      tables[id].columns.push(place)
+      tables[id].keys.push(limit.columns + [place])
+      bases.push(limit.rows)
+      reaches.push(Set.of([place]))
+    }
+  }
+
+  for each in tables {
+    bases.push(each.rows)
+    reaches.push(determined(tables, Set.of(each.columns)))
+  }
+
   counts_toward = columns.map(column => reaches.map(reach => Int(reach.has(column))))
   equations = Set.of(counts_toward).keys()
 
   var lowest: Value? = none
-  for count in 1..=tables.size {
+  for count in 1..=bases.size {
     equation_choices = choices(equations.size, count)
-    for weighted in choices(tables.size, count) {
+    for weighted in choices(bases.size, count) {
       for tight in equation_choices {
         matrix = tight.map(at => weighted.map(id => equations[at][id]))
         (numerators, degree) = solve(matrix) else continue
@@ -57,7 +75,7 @@ pub fn lowest_value(tables: [Table]) -> Value {
         if determined(tables, covered).size < columns.size { continue }
         var radicand = Nat.from_u64(1)
         for place, id in weighted {
-          radicand = radicand.mul(Nat.from_u64(u64(tables[id].rows)).pow(numerators[place]))
+          radicand = radicand.mul(Nat.from_u64(u64(bases[id])).pow(numerators[place]))
         }
 
         value = Value { radicand, degree }

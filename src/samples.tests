@@ -91,4 +91,43 @@ pub fn any_description(edit rng: Rng, table_count: Int) -> Text {
   random_description(edit rng, table_count)
 }
 
+// Adds up to `count` limits to a description that has a line for each table.
+pub fn with_limits(edit rng: Rng, text: Str, count: Int) -> Text {
+  var lines = text.lines().map(line => Text(line))
+  for _ in 0..count {
+    edit line = lines[rng.below(lines.size)]
+    listed = line.cut(')').0.cut('(').1 else panic("a table lists its columns")
+    own = listed.split_text(", ").map(name => Text(name))
+    columns = rng.sample(own, min(own.size, 1 + rng.below(2) + Int(rng.chance(0.1))))
+    ending = "rows per ({columns.sorted().join(", ")})"
+
+    // A limit near the root of its table's size competes with fractional weights.
+    size = line.words().list()[2].to_int() else panic("a table has a size")
+    rows = if rng.chance(0.3) { sizes[1 + rng.below(11)] } else { 2 + size.isqrt() + rng.below(4) }
+    if not line.contains(ending) { line.add(" at most {rows} {ending}") }
+  }
+
+  lines.map(line => "{line}\n").join("")
+}
+
+// Each table refers to one or two earlier ones, and has a limit on each of those columns.
+pub fn schema_description(edit rng: Rng, table_count: Int) -> Text {
+  var text = "", ids = List<Text>()
+  for id in 0..table_count {
+    parents = rng.sample(ids, min(ids.size, 1 + rng.below(2)))
+    text.add("table t{id} {sizes[rng.below(sizes.size)] * (1 + rng.below(5))} rows ")
+    if parents.size == 2 and rng.chance(0.6) {
+      text.add("({parents.join(", ")}) distinct")
+    } else {
+      ids.push("id{id}")
+      text.add("({(parents + ids.last_items(1)).join(", ")}) key (id{id})")
+    }
+
+    for parent in parents { text.add(" at most {2 + rng.below(20)} rows per ({parent})") }
+    text.add("\n")
+  }
+
+  text
+}
+
 pub fn tables_in(text: Str) -> List<Table> { description.parse(text).join.tables }

@@ -1,0 +1,53 @@
+// Searches for the lowest ceiling where there are limits.
+//
+// Each limit is one more way to look up its table, so there are too many choices to try in turn.
+// But if one of several groups has to be covered, then the weights that count toward any of them
+// add up to at least 1. Such a condition is called a cut. Cuts nearly always lead to the best
+// weights by themselves, so this only branches on a choice whose cut is met already.
+part of covers
+
+fn Search.cheapest_by_cuts(self) -> Fractions {
+  var best: Fractions? = none
+  @cut_and_branch(Tableau(@tables.size, []), [], edit best)
+  best else panic("covering every key is always a choice")
+}
+
+// Improves `best` with the covers that meet the tableau's conditions. Those that include a group in
+// `tried` have been seen already.
+fn Search.cut_and_branch(
+  self,
+  take tableau: Tableau,
+  take tried: List<GroupId>,
+  edit best: Fractions?,
+) {
+  sizes = @tables.map(each => each.rows)
+  loop {
+    weights = tableau.solve(sizes)
+    if best is some(rival) and not simplex.is_cheaper(sizes, weights, rival) { return }
+    all_choices = @next_choices(@covered_by(weights)) else {
+      best = weights
+      return
+    }
+
+    choices = all_choices.filter(id => not tried.has(id))
+    if choices.is_empty() { return }
+    cut = List.filled_by(@tables.size, at => choices.any(id => @groups[id].holders[at]))
+    if not weights.add_up(cut) {
+      tableau.add_column(cut)
+      continue
+    }
+
+    for id in choices {
+      var narrower = tableau
+      narrower.add_column(@groups[id].holders)
+      @cut_and_branch(narrower, copy tried, edit best)
+      tried.push(id)
+    }
+
+    return
+  }
+}
+
+fn Search.covered_by(self, weights: Fractions) -> List<GroupId> {
+  List.filled_by(@groups.size, id => GroupId(id)).filter(id => weights.add_up(@groups[id].holders))
+}
