@@ -27,10 +27,27 @@ type Search {
   reaches: List<Closure>,  // what a row of each table determines
 }
 
+// It uses limits only if they make it lower, since a database doesn't enforce them.
+pub fn lowest_ceiling(tables: [Table]) -> Ceiling {
+  claim if succeeds { result.tables == tables }
+  claim if succeeds {
+    lowest_without_limits(tables) returns plain
+      and (result == plain or result.value.compare(plain.value) < 0)
+  }
+
+  plain = lowest_without_limits(tables)
+  offered = useful_places(tables)
+  if offered.is_empty() { return plain }
+
+  factors = places.factors_of(tables, offered)
+  limited = ceiling_with_limits(tables, offered, Search(factors).cheapest_by_cuts())
+  if limited.value.compare(plain.value) < 0 { limited } else { plain }
+}
+
 // The value of the lowest ceiling, without the work of finding its reasons.
 pub fn lowest_value(tables: [Table]) -> Root {
   offered = useful_places(tables)
-  if offered.is_empty() { return lowest_ceiling(tables).value }
+  if offered.is_empty() { return lowest_without_limits(tables).value }
 
   factors = places.factors_of(tables, offered)
   search = Search(factors)
@@ -43,8 +60,8 @@ fn useful_places(tables: [Table]) -> List<Place> {
   places.all_places(tables).filter(place => place.limit.rows < tables[place.owner].rows)
 }
 
-pub fn lowest_ceiling(tables: [Table]) -> Ceiling {
-  claim if succeeds { result.tables == tables }
+fn lowest_without_limits(tables: [Table]) -> Ceiling {
+  claim if succeeds { result.tables == tables and result.places.is_empty() }
 
   search = Search(tables)
   var best: Ceiling? = none
@@ -91,6 +108,8 @@ fn Search.branch(
   claim if (old best) is none or (old best)?.tables == @tables {
     best is none or best?.tables == @tables
   }
+
+  claim best == old best or best?.places.size == 0
 
   while @next_choices(required) is some(all_choices) {
     choices = all_choices.filter(id => not tried.has(id))
@@ -158,8 +177,13 @@ fn Search.value_of(self, weights: Fractions) -> Root {
 }
 
 fn Search.ceiling_for(self, fractions: Fractions, required: [GroupId]) -> Ceiling {
-  claim result.tables == @tables
+  claim result.tables == @tables and result.places.is_empty()
 
+  Ceiling.checked(copy @tables, @cover_for(fractions, required))
+    else panic("the search's weights aren't a cover")
+}
+
+fn Search.cover_for(self, fractions: Fractions, required: [GroupId]) -> Cover {
   // A column that its own tables happen to cover is simplest to explain that way.
   var totals = List.filled(@column_count, 0), weights = List<Weight>()
   for id, numerator in fractions.numerators {
@@ -174,8 +198,7 @@ fn Search.ceiling_for(self, fractions: Fractions, required: [GroupId]) -> Ceilin
   }
 
   lookups = closure_of(@tables, @column_count, covered.keys()).lookups
-  cover = Cover { denominator: fractions.denominator, weights, covered: covered.keys(), lookups }
-  Ceiling.checked(copy @tables, cover) else panic("the search's weights aren't a cover")
+  Cover { denominator: fractions.denominator, weights, covered: covered.keys(), lookups }
 }
 
 fn closure_of(tables: [Table], column_count: Size, start: [ColumnId]) -> Closure {

@@ -208,3 +208,8 @@ fn expect_lowest(tables: [Table]) {
   found = lowest_ceiling(tables).value
   expect found.radicand.pow(6 / found.degree) == lowest
 }
+
+test "a join with an empty table uses no limit" {
+  found = lowest_ceiling(tables_in("table r 0 rows (a) table s 9 rows (a) at most 2 rows per (a)"))
+  expect found.value.floor.decimal() == "0" and found.places.is_empty()
+}

@@ -51,3 +51,35 @@ fn Search.cut_and_branch(
 fn Search.covered_by(self, weights: Fractions) -> List<GroupId> {
   List.filled_by(@groups.size, id => GroupId(id)).filter(id => weights.add_up(@groups[id].holders))
 }
+
+// The ceiling for weights on the tables and then their limits. The limits whose weight is 0 are
+// left out, so that no reason can rely on one. If the tables' weights cover such a limit's place,
+// they cover its table's key too.
+fn ceiling_with_limits(tables: [Table], offered: [Place], weights: Fractions) -> Ceiling {
+  claim result.tables == tables
+
+  var used = List<Place>(), numerators = copy weights.numerators[..tables.size]
+  for at, numerator in weights.numerators[tables.size..] {
+    if numerator == 0 { continue }
+    used.push(offered[at])
+    numerators.push(numerator)
+  }
+
+  kept = Fractions { ..weights, numerators }
+  factors = places.factors_of(tables, used)
+  search = Search(factors)
+  cover = search.cover_for(kept, search.needed_among(search.covered_by(kept)))
+  Ceiling.checked(copy tables, cover, used) else panic("the search's weights aren't a cover")
+}
+
+// Leaves to the keys each group that the others determine, starting with those that have the most
+// holders.
+fn Search.needed_among(self, covered: [GroupId]) -> List<GroupId> {
+  var needed = copy covered
+  for id in covered.sorted_by(id => -@groups[id].holders.count(holds => holds)) {
+    rest = needed.filter(other => other != id)
+    if @is_complete(closure_of(@tables, @column_count, @columns_in(rest))) { needed = rest }
+  }
+
+  needed
+}

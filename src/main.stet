@@ -9,7 +9,7 @@ import ./description
 import ./report
 import ./simplex
 
-// Proves ceilings on the size of a join, from its tables' sizes and keys.
+// Proves ceilings on the size of a join, from its tables' sizes, keys and limits.
 data Options {
   file: cli.FileOrDash?,  // the description, or standard input if it's left out
   explain: Bool,          // show how each step's weights account for its columns

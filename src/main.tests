@@ -162,3 +162,229 @@ test "a reader that goes away ends the tool with 141" with scenarios {
     expect process.wait_for_exit(1m) == 141
   })
 }
+
+fn expect_report(arguments: Str, input: Str, output: Str) {
+  with_tool(() => {
+    expect run_command(arguments, input: input) == CommandResult { exit_code: 0, stdout: output }
+  })
+}
+
+test "a limit bounds two one-to-many joins" with scenarios {
+  input = """
+    table orders 1,000,000 rows (order_id, customer_id) key (order_id)
+    table items 4,000,000 rows (item_id, order_id) key (item_id) at most 50 rows per (order_id)
+    table payments 1,200,000 rows (payment_id, order_id) key (payment_id)
+      at most 5 rows per (order_id)
+    table customers 200,000 rows (customer_id) key (customer_id)
+    """
+  output = """
+    The join has at most 20,000,000 rows: 4,000,000 × 5.
+
+      Table                         Rows  Weight
+      orders                   1,000,000  0
+      items                    4,000,000  1
+      items per (order_id)            50  0
+      payments                 1,200,000  0
+      payments per (order_id)          5  1
+      customers                  200,000  0
+
+      Column                In                       Accounted for
+      order_id              orders, items, payments  covered: items 1
+      customer_id           orders, customers        determined by the key (order_id) of orders
+      item_id               items                    covered: items 1
+      payment_id            payments                 determined by (order_id) and the place in payments
+      (place per order_id)  payments                 covered: payments per (order_id) 1
+
+    Recommended order: orders, customers, payments, items
+    Its largest ceiling is 20,000,000 rows, and no order's is lower.
+
+      Step                   Ceiling    Weights
+      orders + customers   1,000,000    orders 1
+      + payments           1,200,000    payments 1
+      + items             20,000,000    items 1, payments per (order_id) 1
+
+    The order as listed: orders, items, payments, customers
+    Its largest ceiling is 20,000,000 rows, and no order's is lower.
+
+      Step               Ceiling    Weights
+      orders + items   4,000,000    items 1
+      + payments      20,000,000    items 1, payments per (order_id) 1
+      + customers     20,000,000    items 1, payments per (order_id) 1
+
+    """
+  expect_report("", input, output)
+}
+
+test "--explain shows a limit's place in just the steps that use it" with scenarios {
+  input = """
+    table follows 2,000,000 rows (reader, author) at most 200 rows per (reader) distinct
+    table likes 5,000,000 rows (reader, post) distinct
+    table posts 800,000 rows (post, author) key (post)
+    order follows, likes, posts
+    """
+  output = """
+    The join has at most 5,000,000 rows.
+
+      Table                      Rows  Weight
+      follows               2,000,000  0
+      follows per (reader)        200  0
+      likes                 5,000,000  1
+      posts                   800,000  0
+
+      Column  In              Accounted for
+      reader  follows, likes  covered: likes 1
+      author  follows, posts  determined by the key (post) of posts
+      post    likes, posts    covered: likes 1
+
+    Recommended order: likes, posts, follows
+    Its largest ceiling is 5,000,000 rows, and no order's is lower.
+
+      Step             Ceiling    Weights
+      likes + posts  5,000,000    likes 1
+      + follows      5,000,000    likes 1
+
+      After likes + posts:
+      Column  In            Accounted for
+      reader  likes         covered: likes 1
+      author  posts         determined by the key (post) of posts
+      post    likes, posts  covered: likes 1
+
+    Your order: follows, likes, posts
+    Its largest ceiling is 1,000,000,000 rows, where the recommended order's is 5,000,000.
+    It could balloon at !, though the tables and the final result stay within 5,000,000 rows.
+
+      Step                   Ceiling     Weights
+      follows + likes  1,000,000,000  !  follows per (reader) 1, likes 1
+      + posts              5,000,000     likes 1
+
+      After follows + likes:
+      Column              In              Accounted for
+      reader              follows, likes  covered: likes 1
+      author              follows         determined by (reader) and the place in follows
+      post                likes           covered: likes 1
+      (place per reader)  follows         covered: follows per (reader) 1
+
+    Any order that starts with one of these could balloon.
+
+      Step                       Ceiling     Weights
+      follows + posts  1,600,000,000,000  !  follows 1, posts 1
+      follows + likes      1,000,000,000  !  follows per (reader) 1, likes 1
+
+      After follows + posts:
+      Column  In              Accounted for
+      reader  follows         covered: follows 1
+      author  follows, posts  covered: follows 1 + posts 1
+      post    posts           covered: posts 1
+
+      After follows + likes:
+      Column              In              Accounted for
+      reader              follows, likes  covered: likes 1
+      author              follows         determined by (reader) and the place in follows
+      post                likes           covered: likes 1
+      (place per reader)  follows         covered: follows per (reader) 1
+
+    """
+  expect_report("--explain", input, output)
+}
+
+test "a limit lets a table with no key have a weight below 1" with scenarios {
+  input = """
+    table r 10,000 rows (a, b) at most 3 rows per (a, b)
+    table s 40,000 rows (b, c) distinct
+    table t 90,000 rows (a, c) distinct at most 1,000,000,000 rows per (c)
+    """
+  output = """
+    The join has at most 10,392,304 rows: 10,000^(1/2) × 3^(1/2) × 40,000^(1/2) × 90,000^(1/2), rounded down.
+
+      Table                  Rows  Weight
+      r                    10,000  1/2
+      r per (a, b)              3  1/2
+      s                    40,000  1/2
+      t                    90,000  1/2
+      t per (c)     1,000,000,000  0
+
+      Column            In    Accounted for
+      a                 r, t  covered: r 1/2 + t 1/2
+      b                 r, s  covered: r 1/2 + s 1/2
+      (row number)      r     determined by (a, b) and the place in r
+      c                 s, t  covered: s 1/2 + t 1/2
+      (place per a, b)  r     covered: r 1/2 + r per (a, b) 1/2
+
+      With no key, rows may repeat in r. A `key` or `distinct` may lower the ceilings.
+
+    Recommended order: r, s, t
+    Its largest ceiling is 400,000,000 rows, and no order's is lower.
+    Like every order, it could balloon at !, though the tables and the final result stay within 10,392,304 rows.
+
+      Step       Ceiling     Weights
+      r + s  400,000,000  !  r 1, s 1
+      + t     10,392,304     r 1/2, r per (a, b) 1/2, s 1/2, t 1/2
+
+    Any order that starts with one of these could balloon.
+
+      Step         Ceiling     Weights
+      s + t  3,600,000,000  !  s 1, t 1
+      r + t    900,000,000  !  r 1, t 1
+      r + s    400,000,000  !  r 1, s 1
+
+    """
+  expect_report("", input, output)
+}
+
+test "a limit that gains nothing isn't used, and a limit of 1 is a key" with scenarios {
+  input = """
+    table logins 20 rows (user_id, at) distinct at most 20 rows per (user_id)
+    table carts 30 rows (cart_id, user_id, item) key (cart_id)
+    table per 5 rows (item, most) at most 1 row per (item)
+    """
+  output = """
+    The join has at most 600 rows: 20 × 30.
+
+      Table                 Rows  Weight
+      logins                  20  1
+      logins per (user_id)    20  0
+      carts                   30  1
+      per                      5  0
+
+      Column   In             Accounted for
+      user_id  logins, carts  covered: logins 1 + carts 1
+      at       logins         covered: logins 1
+      cart_id  carts          covered: carts 1
+      item     carts, per     covered: carts 1
+      most     per            determined by the key (item) of per
+
+    Recommended order: carts, per, logins
+    Its largest ceiling is 600 rows, and no order's is lower.
+
+      Step         Ceiling    Weights
+      carts + per       30    carts 1
+      + logins         600    logins 1, carts 1
+
+    The order as listed: logins, carts, per
+    Its largest ceiling is 600 rows, and no order's is lower.
+
+      Step            Ceiling    Weights
+      logins + carts      600    logins 1, carts 1
+      + per               600    logins 1, carts 1
+
+    """
+  expect_report("", input, output)
+}
+
+test "a mistake in a limit gets an error and no report" with scenarios {
+  with_tool(() => {
+    (input, message) = each(
+      (
+        "table r 5 rows (a, b) at most 0 rows per (a)\n",
+        "line 1, column 31: a limit has to be at least 1",
+      ),
+      (
+        "table r 50 rows (a, b, c) at most 1 row per (a, b)\n  at most 3 rows per (b, a)\n",
+        "line 2, column 3: r already has a limit on these columns",
+      ),
+    )
+
+    expect run_command("", input: input)
+      == CommandResult { exit_code: 1, stderr: "joinbound: {message}\n" }
+  })
+}

@@ -3,8 +3,9 @@ import big { Nat }
 import unicode
 import ./analysis { Analysis, Plan, Step }
 import ./ceiling { Ceiling }
-import ./join { ColumnId, Join, TableId }
+import ./join { ColumnId, Join, Limit, Table, TableId }
 import ./orders
+import ./places { Place }
 import ./reasons
 
 // With `explains`, it accounts for the columns of every step, and not only of the whole join.
@@ -31,21 +32,36 @@ pub fn render(found: Analysis, explains: Bool) -> Text {
 
 // The ceiling on the whole join, and why it holds.
 fn whole_join(join: Join, bound: Ceiling) -> Text {
-  var weights: List<List<Text>> = [["Table", "Rows", "Weight"]], powers = List<Text>()
-  for id, each in bound.tables {
+  var powers = List<Text>()
+  for id in weighted_factors(bound) {
     weight = weight_text(bound, id)
-    weights.push([each.name, each.rows.with_commas(), weight])
-    if weight == "0" { continue }
-    powers.push(each.rows.with_commas() + if weight == "1" { "" } else { "^({weight})" })
+    powers.push(
+      bound.factors[id].rows.with_commas() + if weight == "1" { "" } else { "^({weight})" }
+    )
   }
 
   rounding = if bound.value.degree == 1 { "" } else { ", rounded down" }
   formula = if powers == [count_text(bound)] { "" } else { ": {powers.join(" × ")}{rounding}" }
   [
     "The join has at most {rows_text(bound.value.floor)}{formula}.\n",
-    indented_table(weights, [:left, :right]),
+    weight_table(join, bound),
     column_table(join, bound),
   ].join("\n") + repeats_note(join)
+}
+
+// Lists every table and every limit.
+fn weight_table(join: Join, bound: Ceiling) -> Text {
+  var rows: List<List<Text>> = [["Table", "Rows", "Weight"]]
+  for id, each in bound.tables {
+    rows.push([each.name, each.rows.with_commas(), weight_text(bound, id)])
+    for limit in each.limits {
+      used = bound.places.find_where(place => place.owner == id and place.limit == limit)
+      weight = if used is some(at) { weight_text(bound, bound.tables.size + at) } else { "0" }
+      rows.push([limit_name(join, each, limit), limit.rows.with_commas(), weight])
+    }
+  }
+
+  indented_table(rows, [:left, :right])
 }
 
 fn plan_section(found: Analysis, title: Str, plan: Plan, explains: Bool) -> Text {
@@ -81,7 +97,7 @@ fn step_table(found: Analysis, steps: [Step], explains: Bool) -> Text {
       step_name(found.join, step),
       count_text(step.ceiling),
       flag,
-      weights_text(step.ceiling),
+      weights_text(found.join, step.ceiling),
     ])
   }
 
@@ -106,18 +122,38 @@ fn step_name(join: Join, step: Step) -> Text {
 
 fn names_of(join: Join, ids: [TableId]) -> List<Text> { ids.map(id => join.tables[id].name) }
 
-// Lists the weights that aren't 0.
-fn weights_text(bound: Ceiling) -> Text {
-  var terms = List<Text>()
-  for id, weight in bound.cover.weights {
-    if weight.numerator > 0 { terms.push(named_weight(bound, id)) }
-  }
-
-  terms.join(", ")
+fn column_list(join: Join, columns: [ColumnId]) -> Text {
+  columns.map(column => join.column_name(column)).join(", ")
 }
 
-fn named_weight(bound: Ceiling, id: TableId) -> Text {
-  "{bound.tables[id].name} {weight_text(bound, id)}"
+fn limit_name(join: Join, owner: Table, limit: Limit) -> Text {
+  "{owner.name} per ({column_list(join, limit.columns)})"
+}
+
+// The factors whose weights aren't 0, with each table's limits after it.
+fn weighted_factors(bound: Ceiling) -> List<TableId> {
+  orders.as_listed(bound.factors)
+    .filter(id => bound.cover.weights[id].numerator > 0)
+    .sorted_by(id => place_for(bound, id)?.owner else id)
+}
+
+// Returns none if the factor is a table.
+fn place_for(bound: Ceiling, id: TableId) -> read Place? {
+  bound.places.get(id - bound.tables.size)
+}
+
+fn weights_text(join: Join, bound: Ceiling) -> Text {
+  weighted_factors(bound).map(id => named_weight(join, bound, id)).join(", ")
+}
+
+fn named_weight(join: Join, bound: Ceiling, id: TableId) -> Text {
+  name = if place_for(bound, id) is some(place) {
+    limit_name(join, bound.tables[place.owner], place.limit)
+  } else {
+    bound.tables[id].name
+  }
+
+  "{name} {weight_text(bound, id)}"
 }
 
 fn count_text(bound: Ceiling) -> Text { bound.value.floor.decimal().with_commas() }
@@ -144,20 +180,32 @@ fn column_table(join: Join, bound: Ceiling) -> Text {
     rows.push([join.column_name(column), holders.join(", "), reason_text(join, bound, column)])
   }
 
+  for place in bound.places {
+    rows.push([
+      "(place per {column_list(join, place.limit.columns)})",
+      bound.tables[place.owner].name,
+      reason_text(join, bound, place.column),
+    ])
+  }
+
   indented_table(rows, [])
 }
 
 fn reason_text(join: Join, bound: Ceiling, column: ColumnId) -> Text {
   match reasons.reason_for(bound, column) {
     :covered(coverage) => {
-      terms = coverage.holders.map(id => named_weight(bound, id))
-        + coverage.through_keys.map(id => "{named_weight(bound, id)} (through keys)")
+      terms = coverage.holders.map(id => named_weight(join, bound, id))
+        + coverage.through_keys.map(id => "{named_weight(join, bound, id)} (through keys)")
       "covered: {terms.join(" + ")}"
     }
     :determined(lookup) => {
       found = bound.tables[lookup.table_id]
-      key = found.keys[lookup.key_index].map(each => join.column_name(each))
-      "determined by the key ({key.join(", ")}) of {found.name}"
+      key = bound.factors[lookup.table_id].keys[lookup.key_index]
+      if found.keys.has(key) {
+        "determined by the key ({column_list(join, key)}) of {found.name}"
+      } else {
+        "determined by ({column_list(join, key[..key.size - 1])}) and the place in {found.name}"
+      }
     }
   }
 }
