@@ -388,3 +388,42 @@ test "a mistake in a limit gets an error and no report" with scenarios {
       == CommandResult { exit_code: 1, stderr: "joinbound: {message}\n" }
   })
 }
+
+test "a cross product that completes a limit's columns may come first" with scenarios {
+  input = """
+    table sales 1,000,000 rows (sale_id, day, shop) key (sale_id) at most 40 rows per (day, shop)
+    table days 7 rows (day) key (day)
+    table shops 10 rows (shop) key (shop)
+    """
+  output = """
+    The join has at most 2,800 rows: 40 × 7 × 10.
+
+      Table                       Rows  Weight
+      sales                  1,000,000  0
+      sales per (day, shop)         40  1
+      days                           7  1
+      shops                         10  1
+
+      Column                 In            Accounted for
+      sale_id                sales         determined by (day, shop) and the place in sales
+      day                    sales, days   covered: days 1
+      shop                   sales, shops  covered: shops 1
+      (place per day, shop)  sales         covered: sales per (day, shop) 1
+
+    Recommended order: days, shops, sales
+    Its largest ceiling is 2,800 rows, and no order's is lower.
+
+      Step                          Ceiling    Weights
+      days + shops (cross product)       70    days 1, shops 1
+      + sales                         2,800    sales per (day, shop) 1, days 1, shops 1
+
+    The order as listed: sales, days, shops
+    Its largest ceiling is 1,000,000 rows, where the recommended order's is 2,800.
+
+      Step            Ceiling    Weights
+      sales + days  1,000,000    sales 1
+      + shops           2,800    sales per (day, shop) 1, days 1, shops 1
+
+    """
+  expect_report("", input, output)
+}

@@ -11,6 +11,10 @@ pub fn ceiling_after(tables: [Table], joined: [TableId]) -> Ceiling {
   covers.lowest_ceiling(joined.sorted().map(id => tables[id]))
 }
 
+fn value_after(tables: [Table], joined: [TableId]) -> Root {
+  covers.lowest_value(joined.sorted().map(id => tables[id]))
+}
+
 // The ceiling is for the joined tables, in the order of the description.
 pub spec fn is_about(bound: Ceiling, tables: [Table], joined: [TableId]) -> Bool {
   bound.tables.size == joined.size
@@ -71,7 +75,7 @@ pub fn recommend(tables: [Table], whole: Root) -> List<TableId> {
 fn unavoidable_peak(tables: [Table], all_ids: [TableId], whole: Root) -> Root {
   var lowest: Root? = none
   for last in all_ids {
-    value = ceiling_after(tables, all_ids.filter(id => id != last)).value
+    value = value_after(tables, all_ids.filter(id => id != last))
     if lowest is some(rival) and rival.compare(value) <= 0 { continue }
     lowest = value
   }
@@ -83,7 +87,7 @@ fn extended(tables: [Table], order: [TableId], next: TableId, peak: Root) -> Pre
   claim if succeeds { result.order == order + [next] }
 
   longer = order + [next]
-  value = ceiling_after(tables, longer).value
+  value = value_after(tables, longer)
   Prefix {
     order: longer,
     peak: higher(peak, value),
@@ -128,8 +132,9 @@ fn was_crossed(tables: [Table], order: [TableId], id: TableId) -> Bool {
   is_cross_product(tables, order[..at], order[at])
 }
 
-// A table can only lower a ceiling if it's empty, or has a column in another table's key. Any other
-// table may as well come last. The core is what's left once those are set aside, one after another.
+// A table can only lower a ceiling if it's empty, or has a column in another table's key or limit.
+// Any other table may as well come last. The core is what's left once those are set aside, one
+// after another.
 type Core {
   dimensions: List<Dimension>,  // smallest first
   others: List<TableId>,
@@ -137,7 +142,7 @@ type Core {
 
 // A table that the rest of the core only ever looks up, by one column. Joined before any table that
 // has the column, it multiplies the ceiling by its size. That only pays if it and other dimensions
-// complete a table's key, so that the table becomes a lookup. Otherwise it may as well come later.
+// complete one of a table's keys or limits. Otherwise it may as well come later.
 type Dimension { id: TableId, column: ColumnId }
 
 fn Core.new(tables: [Table], all_ids: [TableId]) -> Core {
@@ -155,8 +160,14 @@ fn Core.new(tables: [Table], all_ids: [TableId]) -> Core {
 
 fn may_lower_a_ceiling(tables: [Table], among: [TableId], id: TableId) -> Bool {
   tables[id].rows == 0 or among.any(other => {
-    other != id and tables[other].keys.any(key => key.any(column => tables[id].columns.has(column)))
+    other != id
+      and (tables[other].keys.any(key => has_any(tables[id], key))
+        or tables[other].limits.any(limit => has_any(tables[id], limit.columns)))
   })
+}
+
+fn has_any(each: Table, columns: [ColumnId]) -> Bool {
+  columns.any(column => each.columns.has(column))
 }
 
 fn as_dimension(tables: [Table], among: [TableId], id: TableId) -> Dimension? {
@@ -172,13 +183,14 @@ fn Core.waiting(self, tables: [Table], order: [TableId]) -> List<Dimension> {
   @dimensions.filter(each => order.has(each.id) and not has_column(tables, joined, each.column))
 }
 
-// The tables that have all the waiting columns, and a dimension toward each of their keys.
+// The tables that have all the waiting columns, and a dimension toward each of their keys and
+// limits.
 fn Core.next_tables(self, tables: [Table], order: [TableId], waiting: [ColumnId]) -> List<TableId> {
   targets = @others.filter(id => {
     not order.has(id) and waiting.all(column => tables[id].columns.has(column))
   })
 
-  keys = targets.flat_map(id => tables[id].keys)
+  keys = targets.flat_map(id => tables[id].keys + tables[id].limits.map(limit => limit.columns))
   keys.filter_map(key => @next_dimension(tables, order, waiting, key)) + targets
 }
 

@@ -1,6 +1,7 @@
 import random
 import ./model
 import ./samples { random_description, tables_in, tangled_description, warehouse_description }
+import ./samples { any_description, schema_description, with_limits }
 
 fn recommended(tables: [Table]) -> List<TableId> {
   recommend(tables, covers.lowest_ceiling(tables).value)
@@ -80,18 +81,42 @@ test "nor in a warehouse where only the right cross products reach the lowest pe
   set_time_limit(120s)
   var rng = random.new(1)
   for _ in 0..150 {
-    tables = tables_in(warehouse_description(edit rng, 9))
-    var ceilings = Map<List<TableId>, model.Value>()
-    for bits in 0..1 << tables.size {
-      joined = as_listed(tables).filter(id => ((bits >> id) & 1) == 1)
-      if joined.size >= 2 {
-        ceilings[joined] = model.value_of(ceiling_after(tables, joined).value)
-      }
+    expect_best_order(tables_in(warehouse_description(edit rng, 9)))
+  }
+}
+
+test "nor with limits" (seed: u32) {
+  var rng = random.new(seed)
+  text = random_description(edit rng, 3 + Int(seed % 3))
+  expect_lowest_peak(tables_in(with_limits(edit rng, text, 3)))
+}
+
+test "nor with limits on eight tables, of any shape" {
+  set_time_limit(120s)
+  shape = each(0..3)
+  var rng = random.new(1)
+  for _ in 0..60 {
+    text = match shape {
+      0 => warehouse_description(edit rng, 8)
+      1 => any_description(edit rng, 8)
+      else => schema_description(edit rng, 8)
     }
 
-    peak = model.peak_of(ceilings, recommended(tables))
-    expect not model.can_stay_below(ceilings, tables.size, peak)
+    expect_best_order(tables_in(with_limits(edit rng, text, 1 + rng.below(12))))
   }
+}
+
+fn expect_best_order(tables: [Table]) {
+  var ceilings = Map<List<TableId>, model.Value>()
+  for bits in 0..1 << tables.size {
+    joined = as_listed(tables).filter(id => ((bits >> id) & 1) == 1)
+    if joined.size >= 2 {
+      ceilings[joined] = model.value_of(ceiling_after(tables, joined).value)
+    }
+  }
+
+  peak = model.peak_of(ceilings, recommended(tables))
+  expect not model.can_stay_below(ceilings, tables.size, peak)
 }
 
 test "forty small lookups don't make the search try their cross products" {

@@ -4,7 +4,7 @@
 // The tables that it determines are then lookups, and their columns are free too. So the ceilings
 // are those of the other tables, without all these columns. The search for an order runs on that
 // smaller join, since here it couldn't tell a dimension or a cross product from any other step.
-import ./join { ColumnId, Table, TableId, is_order, is_selection }
+import ./join { ColumnId, Limit, Table, TableId, is_order, is_selection }
 import ./orders
 import ./root { Root }
 
@@ -58,6 +58,8 @@ pub fn recommend(tables: [Table], whole: Root) -> List<TableId> {
     return orders.as_listed(tables).sorted_by(id => tables[id].rows)
   }
 
+  if others.any(id => has_limit_among(tables[id], free)) { return orders.recommend(tables, whole) }
+
   // Once the lookups are set aside, the rest may have another column in common.
   rest = recommend(others.map(id => without(tables[id], free)), whole)
   with_lookups(tables, rest.map(at => others[at]), lookups)
@@ -88,10 +90,18 @@ fn has_key_among(each: Table, columns: Set<ColumnId>) -> Bool {
   each.keys.any(key => key.all(column => columns.has(column)))
 }
 
+fn has_limit_among(each: Table, columns: Set<ColumnId>) -> Bool {
+  each.limits.any(limit => limit.columns.all(column => columns.has(column)))
+}
+
 fn without(each: Table, free: Set<ColumnId>) -> Table {
   Table {
     ..each,
     columns: each.columns.filter(column => not free.has(column)),
     keys: each.keys.map(key => key.filter(column => not free.has(column))),
+    limits: each.limits.map(limit => Limit {
+      ..limit,
+      columns: limit.columns.filter(column => not free.has(column)),
+    }),
   }
 }
