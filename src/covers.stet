@@ -68,7 +68,7 @@ fn lowest_without_limits(tables: [Table]) -> Ceiling {
   if tables.any(each => each.rows == 0) {
     // Any cover that gives the empty table a weight makes the product 0.
     all_ones = Fractions { numerators: List.filled(tables.size, 1), denominator: 1 }
-    best = search.ceiling_for(all_ones, List.filled_by(search.groups.size, id => GroupId(id)))
+    best = search.ceiling_for(all_ones, search.group_ids())
   } else {
     search.branch([], [], edit best)
   }
@@ -111,7 +111,7 @@ fn Search.branch(
 
   claim best == old best or best?.places.size == 0
 
-  while @next_choices(required) is some(all_choices) {
+  while @next_choices(required, @group_ids()) is some(all_choices) {
     choices = all_choices.filter(id => not tried.has(id))
     if choices.size == 1 {
       required.push(choices[0])
@@ -133,14 +133,15 @@ fn Search.branch(
 }
 
 // Returns some more groups, one of which any cover has to include, or none if `required`
-// determines everything.
-fn Search.next_choices(self, required: [GroupId]) -> List<GroupId>? {
+// determines everything. They tend to be the later ones in `order`, which has every group.
+fn Search.next_choices(self, required: [GroupId], order: [GroupId]) -> List<GroupId>? {
   var short = closure_of(@tables, @column_count, @columns_in(required))
   if @is_complete(short) { return none }
 
   // Grow the closure as far as it goes while it still falls short. Every cover goes outside it.
   var outside = List<GroupId>()
-  for id, group in @groups {
+  for id in order {
+    group = @groups[id]
     if group.columns.all(column => short.known[column]) { continue }
     var grown = short
     for column in group.columns { grown.known[column] = true }
@@ -151,6 +152,8 @@ fn Search.next_choices(self, required: [GroupId]) -> List<GroupId>? {
   // If covering one group always covers another, it's enough to try the other.
   outside.filter(id => not outside.any(other => other != id and @covering_implies(id, other)))
 }
+
+fn Search.group_ids(self) -> List<GroupId> { List.filled_by(@groups.size, id => GroupId(id)) }
 
 fn Search.columns_in(self, ids: [GroupId]) -> List<ColumnId> {
   ids.flat_map(id => @groups[id].columns)

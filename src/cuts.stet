@@ -24,7 +24,10 @@ fn Search.cut_and_branch(
   loop {
     weights = tableau.solve(sizes)
     if best is some(rival) and not simplex.is_cheaper(sizes, weights, rival) { return }
-    all_choices = @next_choices(@covered_by(weights)) else {
+
+    // The groups with the least weight on them are the likeliest to make a cut that isn't met.
+    order = @group_ids().sorted_by(id => -weights.total(@groups[id].holders))
+    all_choices = @next_choices(@covered_by(weights), order) else {
       best = weights
       return
     }
@@ -49,7 +52,7 @@ fn Search.cut_and_branch(
 }
 
 fn Search.covered_by(self, weights: Fractions) -> List<GroupId> {
-  List.filled_by(@groups.size, id => GroupId(id)).filter(id => weights.add_up(@groups[id].holders))
+  @group_ids().filter(id => weights.add_up(@groups[id].holders))
 }
 
 // The ceiling for weights on the tables and then their limits. The limits whose weight is 0 are

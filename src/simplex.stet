@@ -85,13 +85,16 @@ pub fn is_cheaper(sizes: [RowCount], weights: Fractions, rival: Fractions) -> Bo
 }
 
 // Whether the holders' weights add up to at least 1.
-pub fn Fractions.add_up(self, holders: [Bool]) -> Bool {
+pub fn Fractions.add_up(self, holders: [Bool]) -> Bool { @total(holders) >= @denominator }
+
+// The sum of the holders' numerators.
+pub fn Fractions.total(self, holders: [Bool]) -> Int {
   var total = 0
   for id, holds in holders {
     if holds { total += @numerators[id] }
   }
 
-  total >= @denominator
+  total
 }
 
 pub fn Tableau.new(table_count: Size, holders: [List<Bool>]) -> Tableau {
