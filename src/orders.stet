@@ -11,7 +11,7 @@ pub fn ceiling_after(tables: [Table], joined: [TableId]) -> Ceiling {
   covers.lowest_ceiling(joined.sorted().map(id => tables[id]))
 }
 
-fn value_after(tables: [Table], joined: [TableId]) -> Root {
+pub fn value_after(tables: [Table], joined: [TableId]) -> Root {
   covers.lowest_value(joined.sorted().map(id => tables[id]))
 }
 
@@ -36,22 +36,34 @@ type Prefix {
   ends_in_cross_product: Bool,
 }
 
-// Returns an order whose largest ceiling is the lowest of any. This is Dijkstra's search over sets
-// of tables, where a path costs as much as its worst step.
-pub fn recommend(tables: [Table], whole: Root) -> List<TableId> {
+// Returns an order whose largest ceiling is the lowest of any. No order's may be below
+// `known_peak`, which is true of the whole join's ceiling.
+pub fn recommend(tables: [Table], known_peak: Root) -> List<TableId> {
+  claim if succeeds { is_order(result, tables.size) }
+
+  recommend_by(tables, known_peak, joined => value_after(tables, joined))
+}
+
+// The same, where `value_of` gives the ceiling on some of the tables. This is Dijkstra's search
+// over sets of tables, where a path costs as much as its worst step.
+pub fn recommend_by<E>(
+  tables: [Table],
+  known_peak: Root,
+  value_of: fn([TableId]) -> Root fails E,
+) -> List<TableId> {
   claim if succeeds { is_order(result, tables.size) }
 
   all_ids = as_listed(tables)
   if tables.size <= 2 { return all_ids }
 
   var frontier = Heap<Prefix>(), seen = Set<List<TableId>>()
-  least_peak = unavoidable_peak(tables, all_ids, whole)
+  least_peak = higher(known_peak, unavoidable_peak(all_ids, value_of))
   core = Core(tables, all_ids)
   for second in all_ids {
     invariant every prefix in frontier.items() { is_selection(prefix.order, tables.size) }
 
     for first in 0..second {
-      frontier.push(extended(tables, [first], second, least_peak), is_more_promising)
+      frontier.push(extended(tables, [first], second, least_peak, value_of), is_more_promising)
     }
   }
 
@@ -63,31 +75,37 @@ pub fn recommend(tables: [Table], whole: Root) -> List<TableId> {
     for next in worth_joining(tables, all_ids, core, prefix.order) {
       // Peaks only rise, so the first way that's found to a set of tables is as good as any.
       if not seen.add(((copy prefix.order) + [next]).sorted()) { continue }
-      frontier.push(extended(tables, prefix.order, next, prefix.peak), is_more_promising)
+      frontier.push(extended(tables, prefix.order, next, prefix.peak, value_of), is_more_promising)
     }
   }
 
   panic("every prefix can be completed")
 }
 
-// Every order ends with all the tables but one, and then all of them. Starting from the ceilings of
-// those steps spares the search from telling apart the orders that stay below them.
-fn unavoidable_peak(tables: [Table], all_ids: [TableId], whole: Root) -> Root {
+// Every order has a step with all the tables but one. Starting from the lowest such ceiling spares
+// the search from telling apart the orders that stay below it.
+fn unavoidable_peak<E>(all_ids: [TableId], value_of: fn([TableId]) -> Root fails E) -> Root {
   var lowest: Root? = none
   for last in all_ids {
-    value = value_after(tables, all_ids.filter(id => id != last))
+    value = value_of(all_ids.filter(id => id != last))
     if lowest is some(rival) and rival.compare(value) <= 0 { continue }
     lowest = value
   }
 
-  higher(whole, lowest else panic("there are tables"))
+  lowest else panic("there are tables")
 }
 
-fn extended(tables: [Table], order: [TableId], next: TableId, peak: Root) -> Prefix {
+fn extended<E>(
+  tables: [Table],
+  order: [TableId],
+  next: TableId,
+  peak: Root,
+  value_of: fn([TableId]) -> Root fails E,
+) -> Prefix {
   claim if succeeds { result.order == order + [next] }
 
   longer = order + [next]
-  value = value_after(tables, longer)
+  value = value_of(longer)
   Prefix {
     order: longer,
     peak: higher(peak, value),
@@ -174,6 +192,10 @@ fn as_dimension(tables: [Table], among: [TableId], id: TableId) -> Dimension? {
   others = among.filter(other => other != id)
   [column] = tables[id].columns.filter(each => has_column(tables, others, each)) else return none
   if tables[id].rows == 0 or not tables[id].keys.has([column]) { return none }
+
+  // A limit per tenant has no columns here. It may make the larger of two dimensions the better.
+  has_twin = others.any(other => tables[other].keys.has([column]))
+  if has_twin and tables[id].limits.any(limit => limit.columns.is_empty()) { return none }
   Dimension { id, column }
 }
 
@@ -229,6 +251,6 @@ fn has_column(tables: [Table], joined: [TableId], column: ColumnId) -> Bool {
   joined.any(id => tables[id].columns.has(column))
 }
 
-fn higher(a: Root, b: Root) -> Root {
+pub fn higher(a: Root, b: Root) -> Root {
   if a.compare(b) >= 0 { a } else { b }
 }

@@ -4,6 +4,7 @@
 // The tables that it determines are then lookups, and their columns are free too. So the ceilings
 // are those of the other tables, without all these columns. The search for an order runs on that
 // smaller join, since here it couldn't tell a dimension or a cross product from any other step.
+import ./covers
 import ./join { ColumnId, Limit, Table, TableId, is_order, is_selection }
 import ./orders
 import ./root { Root }
@@ -58,11 +59,68 @@ pub fn recommend(tables: [Table], whole: Root) -> List<TableId> {
     return orders.as_listed(tables).sorted_by(id => tables[id].rows)
   }
 
-  if others.any(id => has_limit_among(tables[id], free)) { return orders.recommend(tables, whole) }
+  smaller = others.map(id => without(tables[id], free))
+  if smaller.any(each => each.limits.any(limit => limit.columns.is_empty())) {
+    return recommend_with_limits_per_tenant(tables, smaller, others, lookups, whole)
+  }
 
   // Once the lookups are set aside, the rest may have another column in common.
-  rest = recommend(others.map(id => without(tables[id], free)), whole)
+  rest = recommend(smaller, whole)
   with_lookups(tables, rest.map(at => others[at]), lookups)
+}
+
+// With a limit per tenant, a step may need a table's weight only to count the tenants, so they
+// aren't free, and any small table may lower its ceiling. This searches as if every step knew that
+// there are no more tenants than the smallest table has rows. No real order does better than that,
+// so one that does as well is the best.
+fn recommend_with_limits_per_tenant(
+  tables: [Table],
+  smaller: [Table],
+  others: [TableId],
+  lookups: [TableId],
+  whole: Root,
+) -> List<TableId> {
+  proved require is_partition(others, lookups, tables.size) and smaller.size == others.size
+  claim if succeeds { is_order(result, tables.size) }
+
+  smallest = tables.find_min_by(each => each.rows) else panic("there are tables")
+  columns = shared_columns(tables).keys()
+  tenants = Table { name: "tenants", rows: tables[smallest].rows, columns, keys: [columns] }
+  given = lookups.map(id => tables[id]) + [tenants]
+  rest = orders
+    .recommend_by(smaller, whole, joined => {
+      value_with(given, tables, joined.map(at => others[at]))
+    })
+    .map(at => others[at])
+
+  var peak = whole
+  for count in 2..rest.size {
+    peak = orders.higher(peak, value_with(given, tables, rest[..count]))
+  }
+
+  var order = with_lookups(tables, rest, lookups)
+  while first_step_above(tables, order, peak) is some(step) {
+    // The step may only lack the smallest table.
+    at = order.find(smallest) else panic("an order has every table")
+    if at <= step { return orders.recommend(tables, peak) }
+    for before in reverse step..at { order.swap(before, before + 1) }
+    if order[1] < order[0] { order.swap(0, 1) }
+  }
+
+  order
+}
+
+fn value_with(given: [Table], tables: [Table], joined: [TableId]) -> Root {
+  covers.lowest_value(joined.sorted().map(id => tables[id]) + given)
+}
+
+// The position of the first table whose step has a ceiling above `peak`.
+fn first_step_above(tables: [Table], order: [TableId], peak: Root) -> Size? {
+  for at in 1..order.size {
+    if orders.value_after(tables, order[..at + 1]).compare(peak) > 0 { return at }
+  }
+
+  none
 }
 
 // The lookups follow the smaller table of the first step. Their ceilings are then at most its size,
@@ -88,10 +146,6 @@ fn shared_columns(tables: [Table]) -> Set<ColumnId> {
 
 fn has_key_among(each: Table, columns: Set<ColumnId>) -> Bool {
   each.keys.any(key => key.all(column => columns.has(column)))
-}
-
-fn has_limit_among(each: Table, columns: Set<ColumnId>) -> Bool {
-  each.limits.any(limit => limit.columns.all(column => columns.has(column)))
 }
 
 fn without(each: Table, free: Set<ColumnId>) -> Table {

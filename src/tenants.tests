@@ -2,7 +2,7 @@ import random { Rng }
 import ./analysis
 import ./description
 import ./model
-import ./samples { any_description, tables_in, warehouse_description }
+import ./samples { any_description, tables_in, warehouse_description, with_limits }
 
 fn recommended(text: Str) -> List<Text> {
   found = analysis.analyze(description.parse(text))
@@ -97,14 +97,46 @@ test "nor in many more joins, of up to eight tables" {
   set_time_limit(120s)
   var rng = random.new(1)
   for round in 0..300 {
-    text = tenant_description(edit rng, 3 + round % 6)
-    tables = tables_in(text)
-    var ceilings = Map<List<TableId>, model.Value>()
-    for bits in 1..1 << tables.size {
-      joined = orders.as_listed(tables).filter(id => ((bits >> id) & 1) == 1)
-      ceilings[joined] = model.value_of(orders.ceiling_after(tables, joined).value)
+    expect_best_order(tenant_description(edit rng, 3 + round % 6))
+  }
+}
+
+test "nor with limits, which may have the tenant, lack it, or have nothing else" {
+  set_time_limit(120s)
+  per_tenant_chance = each(0.0, 0.4, 0.9)
+  var rng = random.new(1)
+  for round in 0..200 {
+    plain = tenant_description(edit rng, 3 + round % 5)
+    var text = ""
+    for line in with_limits(edit rng, plain, rng.below(6)).lines() {
+      is_limited = not line.contains("per (tenant)") and rng.chance(per_tenant_chance)
+      limit = if is_limited { " at most {2 + rng.below(12)} rows per (tenant)" } else { "" }
+      text.add("{line}{limit}\n")
     }
 
-    expect_lowest_peak(text, ceilings)
+    expect_best_order(text)
   }
+}
+
+test "a limit per tenant may make the larger of two dimensions the one to start with" {
+  expect_best_order("""
+    table sales 1,000,000 rows (tenant, a, b, c) distinct
+    table small_a 100 rows (tenant, a) distinct
+    table small_b 100 rows (tenant, b) distinct
+    table small_c 100 rows (tenant, c) distinct
+    table large_a 900 rows (tenant, a) distinct at most 2 rows per (tenant)
+    table large_b 900 rows (tenant, b) distinct at most 2 rows per (tenant)
+    table large_c 900 rows (tenant, c) distinct at most 2 rows per (tenant)
+    """)
+}
+
+fn expect_best_order(text: Str) {
+  tables = tables_in(text)
+  var ceilings = Map<List<TableId>, model.Value>()
+  for bits in 1..1 << tables.size {
+    joined = orders.as_listed(tables).filter(id => ((bits >> id) & 1) == 1)
+    ceilings[joined] = model.value_of(orders.ceiling_after(tables, joined).value)
+  }
+
+  expect_lowest_peak(text, ceilings)
 }
