@@ -213,3 +213,13 @@ test "a join with an empty table uses no limit" {
   found = lowest_ceiling(tables_in("table r 0 rows (a) table s 9 rows (a) at most 2 rows per (a)"))
   expect found.value.floor.decimal() == "0" and found.places.is_empty()
 }
+
+test "a ceiling uses limits exactly when it's lower than it would be without them" (seed: u32) {
+  var rng = random.new(seed)
+  text = any_description(edit rng, 1 + Int(seed % 5))
+  tables = tables_in(with_limits(edit rng, text, 6))
+  found = lowest_ceiling(tables)
+  expect found.value.compare(lowest_value(tables)) == 0
+  expect model.compare(model.value_of(found.value), model.lowest_value(tables_in(text)))
+    == if found.places.is_empty() { 0 } else { -1 }
+}

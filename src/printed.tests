@@ -9,7 +9,7 @@ pub data Account { column: Text, holders: List<Text>, reason: Text }
 pub data Bound {
   joined: List<Text>,
   ceiling: Text,
-  weights: Map<Text, Text>,  // by table, without the zeros
+  weights: Map<Text, Text>,  // by table or limit, without the zeros
   accounts: List<Account>,
   is_flagged: Bool = false,
   is_cross_product: Bool = false,
@@ -69,11 +69,10 @@ fn read_steps(lines: [Text]) -> List<Bound> {
     row = cells(line)
     words = pieces(row[0].trim_suffix(" (cross product)"), " ")
     joined = if words[0] == "+" { joined + [words[1]] } else { [words[0], words[2]] }
-    terms = pieces(row[row.size - 1], ", ").map(term => pieces(term, " "))
     steps.push(Bound {
       joined,
       ceiling: row[1],
-      weights: Map.of(terms, term => (term[0], term[1])),
+      weights: read_weights(row[row.size - 1]),
       accounts: [],
       is_flagged: row[2] == "!",
       is_cross_product: row[0].ends_with(" (cross product)"),
@@ -81,6 +80,21 @@ fn read_steps(lines: [Text]) -> List<Bound> {
   }
 
   steps
+}
+
+// A limit's name may have commas and spaces, but none of its words begins with a digit.
+fn read_weights(text: Str) -> Map<Text, Text> {
+  var weights = Map<Text, Text>(), name = List<Text>()
+  for word in pieces(text, " ") {
+    if word[0].is_digit() {
+      weights[name.join(" ")] = word.trim_suffix(",")
+      name.clear()
+    } else {
+      name.push(word)
+    }
+  }
+
+  weights
 }
 
 pub fn read_fraction(text: Str) -> Fraction {

@@ -170,12 +170,32 @@ test "the samples reach every kind of reason" {
   }
 }
 
+test "every printed reason holds up with limits too" (seed: u32) {
+  var rng = random.new(seed)
+  text = samples.any_description(edit rng, 1 + Int(seed % 6))
+  _ = checked_reasons(samples.with_limits(edit rng, text, 1 + rng.below(8)))
+}
+
+test "the samples reach every kind of reason that a limit gives" {
+  set_time_limit(120s)
+  var rng = random.new(1), reasons = List<Text>()
+  for _ in 0..300 {
+    text = samples.tangled_description(edit rng, 5).replace(" distinct", "")
+    reasons.append(checked_reasons(samples.with_limits(edit rng, text, 8)))
+  }
+
+  for kind in ["and the place in", ") 1", ") 1/2", "(through keys)"] {
+    expect reasons.count(reason => reason.contains(kind)) >= 3
+  }
+}
+
 // Goes through the report as a doubtful client would, with the description beside it.
 fn checked_reasons(text: Str) -> List<Text> {
   join = description.parse(text).join
   report = read_back(text)
-  expect report.whole.joined == join.tables.map(each => each.name)
-  expect report.sizes == join.tables.map(each => each.rows.with_commas())
+  listed = with_places(join, join.tables, _ => true).tables
+  expect report.whole.joined == listed.map(each => each.name)
+  expect report.sizes == listed.map(each => each.rows.with_commas())
   expect_formula(report)
 
   keyless = text.lines().filter(line => not line.contains("key") and not line.contains("distinct"))
@@ -187,16 +207,41 @@ fn checked_reasons(text: Str) -> List<Text> {
   var reasons = List<Text>()
   for bound in [report.whole] + report.sections.flat_map(section => section.steps) {
     // An order's last step is the whole join, which is explained only once.
-    is_whole = bound.joined.size == join.tables.size
+    tables = join.tables.filter(each => bound.joined.has(each.name))
+    is_whole = tables.size == join.tables.size
     if is_whole { expect bound.weights == report.whole.weights }
     accounts = if is_whole { report.whole.accounts } else { bound.accounts }
-    tables = join.tables.filter(each => bound.joined.has(each.name))
-    expect_product(tables, bound)
-    expect_accounted_for(join, tables, bound.weights, accounts)
+    placed = with_places(join, tables, name => bound.weights.has(name))
+    expect_product(placed.tables, bound)
+    expect_accounted_for(placed.column_names, placed.tables, bound.weights, accounts)
     reasons.append(accounts.map(account => account.reason))
   }
 
   reasons
+}
+
+// Each table is followed by its limits, as tables with no key that have only their place.
+type Placed { tables: List<Table>, column_names: List<Text> }
+
+fn with_places(join: Join, given: [Table], is_used: fn(Str) -> Bool) -> Placed {
+  var tables = List<Table>()
+  var column_names = List.filled_by(join.columns.size, column => written(join, column))
+  for each in given {
+    owner = tables.size
+    tables.push(each)
+    for limit in each.limits {
+      columns = limit.columns.map(column => written(join, column)).join(", ")
+      name = "{each.name} per ({columns})"
+      if not is_used(name) { continue }
+      place: ColumnId = column_names.size
+      column_names.push("(place per {columns})")
+      tables[owner].columns.push(place)
+      tables[owner].keys.push(limit.columns + [place])
+      tables.push(Table { name, rows: limit.rows, columns: [place], keys: [] })
+    }
+  }
+
+  Placed { tables, column_names }
 }
 
 fn expect_formula(report: Report) {
@@ -231,7 +276,8 @@ fn numerator_over(denominator: Size, weight: Str) -> Size {
 }
 
 fn expect_product(tables: [Table], bound: Bound) {
-  expect bound.weights.all((name, _) => bound.joined.has(name))
+  expect bound.weights.keys()
+    == tables.map(each => each.name).filter(name => bound.weights.has(name))
   degree = common_denominator(bound.weights.values())
   var product = Nat.from_u64(1)
   for each in tables {
@@ -245,7 +291,7 @@ fn expect_product(tables: [Table], bound: Bound) {
 }
 
 fn expect_accounted_for(
-  join: Join,
+  column_names: [Text],
   tables: [Table],
   weights: Map<Text, Text>,
   accounts: [Account],
@@ -258,8 +304,9 @@ fn expect_accounted_for(
   for at, column in columns {
     account = accounts[at]
     holders = tables.filter(each => each.columns.has(column))
-    expect account.column == written(join, column)
-    expect account.holders == holders.map(each => each.name)
+    expect account.column == column_names[column]
+    expect account.holders
+      == holders.filter(each => not each.keys.is_empty()).map(each => each.name)
     if account.reason.strip_prefix("covered: ") is some(terms) {
       expect_covered(tables, weights, column, pieces(terms, " + "))
       relies_on[column] = []
@@ -267,8 +314,7 @@ fn expect_accounted_for(
 
     for each in holders {
       for key in each.keys {
-        names = key.map(part => written(join, part)).join(", ")
-        if account.reason == "determined by the key ({names}) of {each.name}" {
+        if account.reason == reason_from(key.map(part => column_names[part]), each.name) {
           relies_on[column] = key
         }
       }
@@ -284,6 +330,14 @@ fn expect_accounted_for(
   }
 
   expect settled == Set.of(columns)
+}
+
+fn reason_from(key: [Text], owner: Str) -> Text {
+  if key[key.size - 1].starts_with("(place") {
+    "determined by ({key[..key.size - 1].join(", ")}) and the place in {owner}"
+  } else {
+    "determined by the key ({key.join(", ")}) of {owner}"
+  }
 }
 
 fn written(join: Join, column: ColumnId) -> Text {
@@ -312,6 +366,13 @@ test "the flags, the verdicts and the risky first steps are the model's" (seed: 
   text = samples.any_description(edit rng, 2 + Int(seed % 5))
   listed = samples.tables_in(text).map(each => each.name)
   _ = checked_orders(text, List.filled_by(rng.below(3), _ => rng.sample(listed, listed.size)))
+}
+
+test "so are those with limits, even one that's above every table's size" (seed: u32) {
+  var rng = random.new(seed)
+  text = samples.any_description(edit rng, 1 + Int(seed % 4))
+  last = "table last 9 rows (a, b) distinct at most 1,000,000,000 rows per (a)\n"
+  _ = checked_orders(samples.with_limits(edit rng, text, 3) + last, [])
 }
 
 // Such orders need fractional weights and tiny tables, so ordinary samples seldom have one.
