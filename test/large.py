@@ -140,3 +140,60 @@ for seed in range(60):
     columns, tenants = tenancies[seed % len(tenancies)]
     shared = [each.replace("(", f"({columns}, ") for each in warehouse]
     assert ceilings_in(report_on(shared + tenants, seconds=limit)) == expected, seed
+
+# Twenty tables with a limit on every foreign key.
+schema = """
+table t0 359621 rows (id0) distinct
+table t1 31308976 rows (id1, id0) key (id1) at most 2602 rows per (id0)
+table t2 3598 rows (id2, id1) key (id2) at most 50 rows per (id1)
+table t3 24143 rows (id3, id2, id1) key (id3) at most 89 rows per (id2) at most 47 rows per (id1)
+table t4 904 rows (id4, id0) key (id4) at most 5 rows per (id0)
+table t5 68626 rows (id5, id2) key (id5) at most 843 rows per (id2)
+table t6 46529 rows (id3, id4) distinct at most 86 rows per (id3) at most 439 rows per (id4)
+table t7 33642 rows (id5, id2) distinct at most 30 rows per (id5) at most 202 rows per (id2)
+table t8 13753188 rows (id8, id5, id0) key (id8)
+  at most 6859 rows per (id5) at most 1657 rows per (id0)
+table t9 857170 rows (id9, id5) key (id9) at most 618 rows per (id5)
+table t10 240 rows (id10, id4, id0) key (id10) at most 50 rows per (id4) at most 41 rows per (id0)
+table t11 5798 rows (id11, id0) key (id11) at most 44 rows per (id0)
+table t12 486625 rows (id12, id11) key (id12) at most 3063 rows per (id11)
+table t13 107776 rows (id10, id4) distinct at most 7574 rows per (id10) at most 3671 rows per (id4)
+table t14 5619 rows (id14, id8) key (id14) at most 36 rows per (id8)
+table t15 56488046 rows (id15, id5, id14) key (id15)
+  at most 16573 rows per (id5) at most 271066 rows per (id14)
+table t16 68754330 rows (id16, id11) key (id16) at most 178141 rows per (id11)
+table t17 42138 rows (id17, id4) key (id17) at most 772 rows per (id4)
+table t18 30992 rows (id0, id15) distinct at most 3 rows per (id0) at most 33 rows per (id15)
+table t19 1190387 rows (id9, id5) distinct at most 50 rows per (id9) at most 54 rows per (id5)
+"""
+assert ceilings_in(report_on([schema], seconds=5)) == ["20,891,630,312,016,183,000"] * 2
+
+
+def with_limits(rng, line):
+    """Gives a table a limit on each column that isn't a key by itself."""
+    rows, columns = re.match(r"table \w+ (\d+) rows \((.*?)\)", line).groups()
+    return line + "".join(
+        f"  at most {2 + int(int(rows) ** rng.uniform(0.3, 0.9))} rows per ({column})\n"
+        for column in columns.split(", ")
+        if f"key ({column})" not in line
+    )
+
+
+# Warehouses of twenty tables with as many limits, and then with a tenant in each of them too.
+for seed in range(40):
+    rng = random.Random(seed)
+    warehouse = [with_limits(rng, each) for each in random_warehouse(rng, 20)]
+    expected = ceilings_in(report_on(warehouse, seconds=10))
+
+    columns, tenants = tenancies[seed % len(tenancies)]
+    shared = [each.replace("(", f"({columns}, ") for each in warehouse]
+    assert ceilings_in(report_on(shared + tenants, seconds=10)) == expected, seed
+
+# Warehouses in which no tenant has more than half of a table.
+for seed in range(60):
+    shared = [
+        each.replace("(", "(tenant, ") + f"at most {2 + int(each.split()[2]) // 2} rows per (tenant)\n"
+        for each in random_warehouse(random.Random(seed), 25 + seed % 6)
+    ]
+    tenants = [table("tenants", 50, ["tenant"], "key (tenant)")] * (seed % 2)
+    assert "Recommended order" in report_on(shared + tenants, seconds=15)
