@@ -27,6 +27,9 @@ type Search {
   reaches: List<Closure>,  // what a row of each table determines
 }
 
+// Weights that haven't been checked yet, and the groups that they were chosen to cover.
+type Candidate { weights: Fractions, required: List<GroupId>, value: Root }
+
 // It uses limits only if they make it lower, since a database doesn't enforce them.
 pub fn lowest_ceiling(tables: [Table]) -> Ceiling {
   claim if succeeds { result.tables == tables }
@@ -44,10 +47,11 @@ pub fn lowest_ceiling(tables: [Table]) -> Ceiling {
   if limited.value.compare(plain.value) < 0 { limited } else { plain }
 }
 
-// The value of the lowest ceiling, without the work of finding its reasons.
+// The value of the lowest ceiling, without the work of checking it or finding its reasons. It's for
+// choosing an order, and is never printed.
 pub fn lowest_value(tables: [Table]) -> Root {
   offered = useful_places(tables)
-  if offered.is_empty() { return lowest_without_limits(tables).value }
+  if offered.is_empty() { return Search(tables).cheapest_by_keys().value }
 
   factors = places.factors_of(tables, offered)
   search = Search(factors)
@@ -64,15 +68,20 @@ fn lowest_without_limits(tables: [Table]) -> Ceiling {
   claim if succeeds { result.tables == tables and result.places.is_empty() }
 
   search = Search(tables)
-  var best: Ceiling? = none
-  if tables.any(each => each.rows == 0) {
+  best = search.cheapest_by_keys()
+  Ceiling.checked(copy tables, search.cover_for(best.weights, best.required))
+    else panic("the search's weights aren't a cover")
+}
+
+fn Search.cheapest_by_keys(self) -> Candidate {
+  if @tables.any(each => each.rows == 0) {
     // Any cover that gives the empty table a weight makes the product 0.
-    all_ones = Fractions { numerators: List.filled(tables.size, 1), denominator: 1 }
-    best = search.ceiling_for(all_ones, search.group_ids())
-  } else {
-    search.branch([], [], edit best)
+    weights = Fractions { numerators: List.filled(@tables.size, 1), denominator: 1 }
+    return Candidate { weights, required: @group_ids(), value: @value_of(weights) }
   }
 
+  var best: Candidate? = none
+  @branch([], [], edit best)
   best else panic("covering every key is always a choice")
 }
 
@@ -103,14 +112,8 @@ fn Search.branch(
   self,
   take required: List<GroupId>,
   take tried: List<GroupId>,
-  edit best: Ceiling?,
+  edit best: Candidate?,
 ) {
-  claim if (old best) is none or (old best)?.tables == @tables {
-    best is none or best?.tables == @tables
-  }
-
-  claim best == old best or best?.places.size == 0
-
   while @next_choices(required, @group_ids()) is some(all_choices) {
     choices = all_choices.filter(id => not tried.has(id))
     if choices.size == 1 {
@@ -127,9 +130,10 @@ fn Search.branch(
     return
   }
 
-  found = @ceiling_for(@cheapest(required), required)
-  if best is some(rival) and found.value.compare(rival.value) >= 0 { return }
-  best = found
+  weights = @cheapest(required)
+  value = @value_of(weights)
+  if best is some(rival) and value.compare(rival.value) >= 0 { return }
+  best = Candidate { weights, required, value }
 }
 
 // Returns some more groups, one of which any cover has to include, or none if `required`
@@ -177,13 +181,6 @@ fn Search.value_of(self, weights: Fractions) -> Root {
   }
 
   Root(product, weights.denominator)
-}
-
-fn Search.ceiling_for(self, fractions: Fractions, required: [GroupId]) -> Ceiling {
-  claim result.tables == @tables and result.places.is_empty()
-
-  Ceiling.checked(copy @tables, @cover_for(fractions, required))
-    else panic("the search's weights aren't a cover")
 }
 
 fn Search.cover_for(self, fractions: Fractions, required: [GroupId]) -> Cover {
