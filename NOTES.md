@@ -46,7 +46,8 @@ None.
   if they're in every limit too. A column that's in every table but not in every key isn't one.
 - With a tenant column, ties are settled without the columns that every table has. The tables that
   those determine, such as a table of tenants, come at the start, with one other table that's small
-  enough to keep the largest ceiling as low as it can be.
+  enough to keep the largest ceiling as low as it can be. With a limit on the tenant alone, the
+  smallest table may come early too, or ties may be settled as if there were no tenant column.
 - The list of first steps that could balloon leaves out cross products.
 - A join of one table has no steps, so its report has no orders.
 - If a step has an empty table, its ceiling is 0, every table's weight is shown as 1, and every

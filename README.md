@@ -1,8 +1,8 @@
 # joinbound
 
-How big can this join get? From table sizes and keys alone, `joinbound` proves a ceiling on a join
-and on each of its steps. It recommends the order whose largest ceiling is lowest, and flags orders
-that could balloon.
+How big can this join get? From table sizes, keys and limits alone, `joinbound` proves a ceiling on
+a join and on each of its steps. It recommends the order whose largest ceiling is lowest, and flags
+orders that could balloon.
 
     stet release -o out/joinbound
     out/joinbound examples/follows.join
@@ -19,7 +19,8 @@ that could balloon.
 
 - **Tables are joined on every column whose name they share.** So give `posts.id` and
   `likes.post_id` one name, and keep two unrelated `name` columns apart, as in `users.name`. You only
-  need the columns that are joined or in a key. To use a table twice, describe it under two names.
+  need the columns that are joined, or in a key or a limit. To use a table twice, describe it under
+  two names.
 - Two columns that differ only in case, such as `Customer_ID` and `customer_id`, are a mistake. Spell
   them alike to join them, or rename one.
 - A size is the most rows that the table has. Use a true count or an overestimate.
@@ -27,6 +28,8 @@ that could balloon.
   column that can be NULL isn't one, since NULLs repeat.
 - `distinct` says that no two rows agree on all the listed columns. With no `key` and no `distinct`,
   rows may repeat, and the ceilings allow for that.
+- `at most 5 rows per (a, b)` is a limit. It says that no more than five rows, counting repeats,
+  agree on both a and b. A table may have several among its keys. A limit of 1 is a key.
 - Each `order` line asks about an order of your own. With none, the tables' order is checked.
 
 ## Reading the report
@@ -64,19 +67,45 @@ The exit code is 0 for a report, even with flags, 1 for a mistake in the descrip
 option or a file that can't be read, 3 if output was lost, and 141 if its reader closed the pipe.
 It's 4 if the search for weights meets an exponent above 2^31, even on its way to simpler ones.
 
+## Limits
+Without its limit, examples/payments.join would get a ceiling of 4,800,000,000,000 rows:
+
+    table items    4,000,000 rows (item_id, order_id) key (item_id)
+    table payments 1,200,000 rows (payment_id, order_id) key (payment_id)
+      at most 5 rows per (order_id)
+
+    The join has at most 20,000,000 rows: 4,000,000 × 5.
+
+This query measures that limit. It counts the rows whose `order_id` is NULL as one more group.
+
+    SELECT MAX(n) FROM (SELECT COUNT(*) AS n FROM payments GROUP BY order_id) counts;
+
+Number the payments of each order from 1 up, and call that a row's place. The place and `order_id`
+make a key, and there are only five places. The report calls the limit `payments per (order_id)`,
+and gives it a weight, which counts toward that place alone:
+
+    payment_id            payments         determined by (order_id) and the place in payments
+    (place per order_id)  payments         covered: payments per (order_id) 1
+
+- **A ceiling is only as true as the limits that it uses,** which are those with a weight above 0.
+  A database doesn't enforce them, so one that you measure today may be wrong tomorrow. A ceiling
+  that would be as low without limits uses none.
+- **A ceiling may be looser than the limits allow.** It's the lowest that any weights give, but
+  there may be no data that reaches it.
+
 ## What you can rely on
 The proofs start from the tables and orders as they were read, and stop at the numbers and reasons
 that the report is written from. They don't say that a run finishes.
 
 **Proved**
-- No data that respects the sizes and keys gives the whole join, or any step in the report, more
-  rows than its ceiling, even if the tables with no key repeat rows. src/guarantee.stet states this
-  in terms of rows, for inner joins on equal columns.
-- Each ceiling is exactly the sizes raised to its weights, rounded down.
+- No data that respects the sizes, keys and limits gives the whole join, or any step in the report,
+  more rows than its ceiling, even if the tables with no key repeat rows. src/guarantee.stet states
+  this in terms of rows, for inner joins on equal columns.
+- Each ceiling is exactly the sizes and limits raised to its weights, rounded down.
 - Comparing two ceilings gives the same answer as comparing their integer powers.
 - Where a column is called covered, the listed weights count toward it and add up to at least 1.
-  Where it's called determined, the key is a real one, of a table that has the column, and such
-  reasons never go in a circle.
+  Where it's called determined, the key is a real one, or a real limit's columns and place, of a
+  table that has the column. Such reasons never go in a circle.
 - Every order in the report, including the recommended one, names each table once, and each of its
   steps has a ceiling for the tables joined so far. With two tables or more, every `order` line is
   reported on.
@@ -87,17 +116,23 @@ that the report is written from. They don't say that a run finishes.
 - A join never has two columns that differ only in case, and a column is refused for its case only
   if it clashes with another. Which names count as differing only in case is only tested.
 
-**Checked on every run:** a ceiling's weights cover every column in full, or leave it to a key. The
-program would stop before it printed one that didn't. The proofs about rows and reasons rest on this
-check, and so don't trust the search for weights.
+**Checked on every run:** a ceiling's weights cover every column in full, or leave it to a key, and
+each limit that it uses belongs to one of its tables. The program would stop before it printed one
+that didn't pass. The proofs about rows and reasons rest on this check, and so don't trust the search
+for weights. A ceiling with limits is also compared with the best that was found without them, and
+is kept only if it's lower.
 
 **Only tested**
 - That no other weights give a lower ceiling. Random joins of up to eight tables are compared with a
   model that tries every candidate (src/model.tests). On its way to the weights, the search uses
-  logarithms where the answer is far from a tie, and integer powers otherwise.
+  logarithms where the answer is far from a tie, and integer powers otherwise. With limits, it's
+  five tables against the model, and nine against the search that's used without limits.
+- That adding a limit, or lowering one, never raises a ceiling, and that a limit whose weight is 0
+  is in none of a ceiling's reasons.
 - That no other order has a lower largest ceiling, which "no order's is lower" and "Like every
   order" both rely on. Every order of up to seven tables is tried, with the model's ceilings, and
-  of nine with the program's own. With tenant columns, it's six and eight.
+  of nine with the program's own. With tenant columns, it's six and eight. With limits, it's five
+  and eight, and with both it's seven, with the program's own ceilings.
 - Reading the description, and naming the line of a mistake. Every letter in Unicode is tried
   against its other case.
 - Writing the report, which includes placing each `!` and listing the worst first step first. Random
@@ -107,13 +142,20 @@ check, and so don't trust the search for weights.
 
 **Time.** Typical joins of 40 tables take under a second, and so does a fact table with 200 lookups.
 Several fact tables that share 30 dimensions can take a few seconds. A tenant column, which is one
-that's in every table and every key, adds next to nothing, and nor does a table of tenants. But the
-searches are exact, and exponential at worst, and there's no time limit. These can be slow, and a
-few more tables make them far slower:
+that's in every table and every key, adds next to nothing, and nor does a table of tenants. With a
+limit on every foreign key, typical joins of 20 tables take under a second, with or without a tenant
+column in each limit. But the searches are exact, and exponential at worst, and there's no time
+limit. These can be slow, and a few more tables make them far slower:
+- Several fact tables that share many dimensions, with a limit on every foreign key. The slowest of
+  some thousands with 20 tables took 4 seconds. A third of those with 30 tables and tight limits took
+  5 seconds or more, and a third of those with 40 took over 30.
+- One table with very many limits. A fact table with 50 lookups and a limit for each took a second,
+  and one with 100 took 19 seconds.
 - Four or more fact tables whose shared dimensions have keys of several columns, not counting a
   tenant column. One such join of 25 tables took 12 seconds.
 - Such a warehouse with a column that's nearly a tenant column, but is missing from one table or
-  from the dimensions' keys. 25 tables took 7 to 10 seconds.
+  from the dimensions' keys. 25 tables took 7 to 10 seconds. A limit on the tenant alone can
+  occasionally have the same effect.
 - Tables that overlap heavily. 30 that each had a random half of 30 columns took 11 seconds.
 - Weights with a common denominator in the thousands. 35 tables that were built to need one took
   18 seconds.

@@ -23,6 +23,7 @@ test "reads a file or standard input" with scenarios {
 
 const follows: [u8] = embed "../examples/follows.join"
 const shops: [u8] = embed "../examples/triangle.join"
+const payments: [u8] = embed "../examples/payments.join"
 
 test "the README's examples" with scenarios {
   with_tool(() => {
@@ -33,6 +34,10 @@ test "the README's examples" with scenarios {
 
     write_file("shops", shops)
     expect run_command("shops").stdout.starts_with("The join has at most 94,868,329 rows")
+
+    write_file("payments", payments)
+    expect run_command("payments").stdout
+      .starts_with("The join has at most 20,000,000 rows: 4,000,000 × 5.\n")
   })
 }
 
