@@ -84,8 +84,8 @@ Number the payments of each order from 1 up, and call that a row's place. The pl
 make a key, and there are only five places. The report calls the limit `payments per (order_id)`,
 and gives it a weight, which counts toward that place alone:
 
-    payment_id            payments         determined by (order_id) and the place in payments
-    (place per order_id)  payments         covered: payments per (order_id) 1
+    payment_id            payments  determined by (order_id) and the place in payments
+    (place per order_id)  payments  covered: payments per (order_id) 1
 
 - **A ceiling is only as true as the limits that it uses,** which are those with a weight above 0.
   A database doesn't enforce them, so one that you measure today may be wrong tomorrow. A ceiling

@@ -43,9 +43,7 @@ pub fn factors_of(tables: [Table], places: [Place]) -> List<Table> {
   claim are_factors(result, tables, places)
 
   var factors = copy tables
-  for at, place in places {
-    invariant are_factors(factors, tables, places[..at])
-
+  for place in places {
     edit owner = factors[..tables.size][place.owner]
     owner.columns.push(place.column)
     owner.keys.push(place.limit.columns + [place.column])

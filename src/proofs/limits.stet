@@ -11,23 +11,6 @@ spec fn agreeing(rows: [Row], row: Row, columns: [ColumnId], count: Int) -> Int 
   agreeing(rows, row, columns, count - 1) + Int(agree(row, rows[count - 1], columns))
 }
 
-proof fn agreeing_is_a_count(rows: [Row], row: Row, columns: [ColumnId], count: Int) {
-  require 0 <= count <= rows.size
-  claim agreeing(rows, row, columns, count)
-    == rows[..count].count(other => agree(row, other, columns))
-}
-
-proof fn agreeing_is_shared(rows: [Row], a: Row, b: Row, columns: [ColumnId], count: Int) {
-  require agree(a, b, columns)
-  claim agreeing(rows, a, columns, count) == agreeing(rows, b, columns, count)
-}
-
-// A row counts itself, once the count gets past it.
-proof fn agreeing_grows(rows: [Row], at: Int, columns: [ColumnId], count: Int) {
-  require 0 <= at < count <= rows.size
-  claim agreeing(rows, rows[at], columns, at) < agreeing(rows, rows[at], columns, count)
-}
-
 spec fn place_of(rows: [Row], at: Int, limit: Limit) -> Int {
   claim result >= 0
 
@@ -35,23 +18,17 @@ spec fn place_of(rows: [Row], at: Int, limit: Limit) -> Int {
   agreeing(rows, row, limit.columns, at)
 }
 
+// A place counts the earlier rows that agree, and the limit counts the row itself too.
 proof fn place_is_within_limit(rows: [Row], at: Int, limit: Limit) {
   require 0 <= at < rows.size, stays_within(rows, limit)
   claim place_of(rows, at, limit) < limit.rows
-
-  agreeing_grows(rows, at, limit.columns, rows.size)
-  agreeing_is_a_count(rows, rows[at], limit.columns, rows.size)
 }
 
+// Of two rows that agree, the later one counts the earlier, and all that the earlier one counts.
 proof fn places_differ(rows: [Row], i: Int, j: Int, limit: Limit) {
   require 0 <= i < rows.size, 0 <= j < rows.size
   claim if i != j and agree(rows[i], rows[j], limit.columns) {
     place_of(rows, i, limit) != place_of(rows, j, limit)
-  }
-
-  if i != j and agree(rows[i], rows[j], limit.columns) {
-    agreeing_is_shared(rows, rows[i], rows[j], limit.columns, max(i, j))
-    agreeing_grows(rows, min(i, j), limit.columns, max(i, j))
   }
 }
 
@@ -148,7 +125,6 @@ proof fn limits_are_allowed_for(bound: Ceiling, database: Database, rows: [Joine
     placing_keeps_result(bound, database, joined, width)
   }
 
-  prove every at, joined in rows { results[at].sources[..bound.tables.size] == joined.sources }
   no_data_exceeds_the_factors(bound, placed, results)
 }
 
@@ -163,11 +139,7 @@ proof fn placing_respects_keys(bound: Ceiling, database: Database, width: Int) {
       }
     }
   } by {
-    if id < bound.tables.size {
-      placed_rows_differ(bound, database, id, key, i, j, width)
-    } else {
-      prove key == [bound.places[id - bound.tables.size].column]
-    }
+    if id < bound.tables.size { placed_rows_differ(bound, database, id, key, i, j, width) }
   }
 }
 

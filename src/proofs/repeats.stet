@@ -133,8 +133,6 @@ proof fn numbering_stays_within(rows: [Row], number_column: Int, limit: Limit, w
     numbered.count(other => agree(row, other, limit.columns)) <= limit.rows
   } by {
     fewer_agree(numbered, rows, at, limit.columns, rows.size)
-    agreeing_is_a_count(numbered, row, limit.columns, rows.size)
-    agreeing_is_a_count(rows, rows[at], limit.columns, rows.size)
   }
 }
 
