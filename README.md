@@ -118,9 +118,9 @@ that the report is written from. They don't say that a run finishes.
 
 **Checked on every run:** a ceiling's weights cover every column in full, or leave it to a key, and
 each limit that it uses belongs to one of its tables. The program would stop before it printed one
-that didn't pass. The proofs about rows and reasons rest on this check, and so don't trust the search
-for weights. A ceiling with limits is also compared with the best that was found without them, and
-is kept only if it's lower.
+that didn't pass. The proofs about rows and reasons rest on this check, and so don't trust the
+search for weights. A ceiling with limits is also compared with the best that was found without
+them, and is kept only if it's lower.
 
 **Only tested**
 - That no other weights give a lower ceiling. Random joins of up to eight tables are compared with a
@@ -147,8 +147,8 @@ limit on every foreign key, typical joins of 20 tables take under a second, with
 column in each limit. But the searches are exact, and exponential at worst, and there's no time
 limit. These can be slow, and a few more tables make them far slower:
 - Several fact tables that share many dimensions, with a limit on every foreign key. The slowest of
-  some thousands with 20 tables took 4 seconds. A third of those with 30 tables and tight limits took
-  5 seconds or more, and a third of those with 40 took over 30.
+  some thousands with 20 tables took 4 seconds. A third of those with 30 tables and tight limits
+  took 5 seconds or more, and a third of those with 40 took over 30.
 - One table with very many limits. A fact table with 50 lookups and a limit for each took a second,
   and one with 100 took 19 seconds.
 - Four or more fact tables whose shared dimensions have keys of several columns, not counting a

@@ -45,6 +45,12 @@ test "or by tables that each bring two of them" {
     """))
 }
 
+test "a limit's columns are completed as a key's are, even past the first step" {
+  var text = "table facts 1,000,000 rows (id, a, b, c) key (id) at most 5 rows per (a, b, c)\n"
+  for column in ["a", "b", "c"] { text.add("table by_{column} 3 rows ({column}) distinct\n") }
+  expect recommended(tables_in(text)) == [1, 2, 3, 0]
+}
+
 test "one table or two have only one order" {
   expect recommended(tables_in("table r 5 rows (a)")) == [0]
   expect recommended(tables_in("table r 5 rows (a) table s 5 rows (a)")) == [0, 1]

@@ -121,6 +121,7 @@ test "nor with limits, which may have the tenant, lack it, or have nothing else"
 test "a limit per tenant may make the larger of two dimensions the one to start with" {
   expect_best_order("""
     table sales 1,000,000 rows (tenant, a, b, c) distinct
+    table tenants 2 rows (tenant) key (tenant)
     table small_a 100 rows (tenant, a) distinct
     table small_b 100 rows (tenant, b) distinct
     table small_c 100 rows (tenant, c) distinct

@@ -192,7 +192,8 @@ for seed in range(40):
 # Warehouses in which no tenant has more than half of a table.
 for seed in range(60):
     shared = [
-        each.replace("(", "(tenant, ") + f"at most {2 + int(each.split()[2]) // 2} rows per (tenant)\n"
+        each.replace("(", "(tenant, ")
+        + f"at most {2 + int(each.split()[2]) // 2} rows per (tenant)\n"
         for each in random_warehouse(random.Random(seed), 25 + seed % 6)
     ]
     tenants = [table("tenants", 50, ["tenant"], "key (tenant)")] * (seed % 2)
