@@ -49,6 +49,9 @@ test "a limit's columns are completed as a key's are, even past the first step" 
   var text = "table facts 1,000,000 rows (id, a, b, c) key (id) at most 5 rows per (a, b, c)\n"
   for column in ["a", "b", "c"] { text.add("table by_{column} 3 rows ({column}) distinct\n") }
   expect recommended(tables_in(text)) == [1, 2, 3, 0]
+
+  text.add("table notes 1,000,000 rows (id, line) distinct at most 2 rows per (id)")
+  expect recommended(tables_in(text)) == [1, 2, 3, 0, 4]
 }
 
 test "one table or two have only one order" {
