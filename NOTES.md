@@ -1,12 +1,15 @@
 # Notes
 
 ## Open questions about the spec
-None.
+- Is it right that `--short` always rounds up? The ticket says "rounded to three significant digits",
+  and all of its examples fit either way. But the nearest number to 1,234,000 is "1.23 million",
+  which real data could exceed, against rule 1. So it's written as "1.24 million".
 
 ## Rules that must always hold
-1. No data that respects the sizes, keys and limits gives more rows than a printed ceiling.
+1. No data that respects the sizes, keys and limits gives more rows than a printed ceiling. That
+   goes for short forms too, so they're rounded up, as is the number after "stay within".
 2. Every ceiling comes with its weights, and is the sizes and limits raised to those weights,
-   rounded down.
+   rounded down. A short form is made from that whole number.
 3. Under those weights, every column is covered in full or determined by a key. A limit's columns
    and its place make a key, and the limit's weight counts toward that place alone.
 4. Ceilings are compared exactly. Rounding never picks the winner.
@@ -17,6 +20,8 @@ None.
 8. A description with two columns that differ only in case never gets a ceiling.
 9. Adding a limit, or lowering one, never raises a ceiling.
 10. A ceiling that would be as low without limits uses none.
+11. `--short` changes how ceilings are written, and never the orders, weights, reasons, verdicts or
+    `!` flags.
 
 ## Other rules that a user would notice
 - A table with no key may repeat a row, so it has a weight of at least 1 unless one of its limits
@@ -31,12 +36,14 @@ None.
   table of weights lists every limit. One whose weight is above 0 adds a line for its place at the
   end of that ceiling's columns, and one whose weight is 0 plays no part in the reasons.
 - A step could balloon if its ceiling is above both the whole join's and the size of the largest
-  table. That's judged by the printed ceilings, which are rounded down.
+  table. That's judged by the ceilings in full, which are rounded down. So with `--short`, a step
+  with a `!` may show the same number as the one after "stay within".
 - An order adds one table at a time, and may have cross products. Plans that join two intermediate
   results aren't considered.
 - An order's largest ceiling includes the final result's, but not the size of its first table.
 - If an order's largest ceiling is higher than the recommended order's, but both round down to the
-  same number, the report says that the recommended order's is "lower by less than a row".
+  same number, the report says that the recommended order's is "lower by less than a row". That
+  sentence compares two ceilings with the same short form, so its number stays in full with `--short`.
 - Among orders that tie, the recommendation is chosen a step at a time. It prefers a lookup by key
   (after the first step), then a step that isn't a cross product, then the smaller ceiling. Once it
   has crossed in a table toward another's key or limit, it goes on to complete that. So another
