@@ -1,4 +1,5 @@
 // Reads a report that was printed with --explain back into its parts, for the tests.
+import big { Nat }
 
 pub data Fraction { numerator: Size, denominator: Size }
 
@@ -103,6 +104,15 @@ pub fn read_fraction(text: Str) -> Fraction {
     numerator: top.to_int() else panic("a weight is a fraction"),
     denominator: (bottom else "1").to_int() else panic("a weight is a fraction"),
   }
+}
+
+// The number that a short form such as "4.8 trillion" or "1.25e15" stands for.
+pub fn read_short_form(text: Str) -> Nat {
+  scientific = text.replace(" million", "e6").replace(" billion", "e9").replace(" trillion", "e12")
+  (mantissa, some(power)) = scientific.cut('e') else panic("a short form has a unit or a power")
+  exponent = power.to_int() else panic("a power is a number")
+  zeros = "0".repeat(exponent - (mantissa.cut('.').1 else "").size)
+  Nat.parse_decimal(mantissa.replace(".", "") + zeros) else panic("a short form has digits")
 }
 
 fn cells(line: Str) -> List<Text> { pieces(line, "  ").filter(cell => not cell.is_empty()) }
