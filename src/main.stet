@@ -1,4 +1,4 @@
-// joinbound [--explain] [FILE]
+// joinbound [--explain] [--short] [FILE]
 //
 // Reads the description of a join, and prints a report on how big it can get.
 import cli
@@ -13,6 +13,7 @@ import ./simplex
 data Options {
   file: cli.FileOrDash?,  // the description, or standard input if it's left out
   explain: Bool,          // show how each step's weights account for its columns
+  short: Bool,            // round big ceilings up to a short form, such as 4.8 trillion
 }
 
 Options is cli.Cli { file as "FILE" }
@@ -35,7 +36,7 @@ fn main() -> u8 {
     return report_error(4, "this join needs exponents above 2^31, which are too large to work out")
   }
 
-  output = report.render(found, options.explain)
+  output = report.render(found, options.explain, if options.short { :short } else { :full })
   io.with_stdout(add => add(output)) catch e {
     return report_error(3, "the output is incomplete: {e}")
   }

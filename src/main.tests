@@ -432,3 +432,306 @@ test "a cross product that completes a limit's columns may come first" with scen
     """
   expect_report("", input, output)
 }
+
+test "--short writes every ceiling in short form, and leaves out \"rounded down\"" with scenarios {
+  input = """
+    table r 40,000 rows (a, b) distinct
+    table s 900,000 rows (b, c) distinct
+    table t 250,000 rows (a, c) distinct
+    """
+  output = """
+    The join has at most 94.9 million rows: 40,000^(1/2) × 900,000^(1/2) × 250,000^(1/2).
+
+      Table     Rows  Weight
+      r       40,000  1/2
+      s      900,000  1/2
+      t      250,000  1/2
+
+      Column  In    Accounted for
+      a       r, t  covered: r 1/2 + t 1/2
+      b       r, s  covered: r 1/2 + s 1/2
+      c       s, t  covered: s 1/2 + t 1/2
+
+    Recommended order: r, t, s
+    Its largest ceiling is 10 billion rows, and no order's is lower.
+    Like every order, it could balloon at !, though the tables and the final result stay within 94.9 million rows.
+
+      Step        Ceiling     Weights
+      r + t    10 billion  !  r 1, t 1
+      + s    94.9 million     r 1/2, s 1/2, t 1/2
+
+    The order as listed: r, s, t
+    Its largest ceiling is 36 billion rows, where the recommended order's is 10 billion.
+    Like every order, it could balloon at !, though the tables and the final result stay within 94.9 million rows.
+
+      Step        Ceiling     Weights
+      r + s    36 billion  !  r 1, s 1
+      + t    94.9 million     r 1/2, s 1/2, t 1/2
+
+    Any order that starts with one of these could balloon.
+
+      Step       Ceiling     Weights
+      s + t  225 billion  !  s 1, t 1
+      r + s   36 billion  !  r 1, s 1
+      r + t   10 billion  !  r 1, t 1
+
+    """
+  expect_report("--short", input, output)
+}
+
+test "--short works with --explain, and adds no formula to the first line" with scenarios {
+  input = """
+    table follows 2,000,000 rows (reader, author) distinct
+    table likes 5,000,000 rows (reader, post) distinct
+    table posts 800,000 rows (post, author) key (post)
+    order follows, likes, posts
+    """
+  output = """
+    The join has at most 5 million rows.
+
+      Table         Rows  Weight
+      follows  2,000,000  0
+      likes    5,000,000  1
+      posts      800,000  0
+
+      Column  In              Accounted for
+      reader  follows, likes  covered: likes 1
+      author  follows, posts  determined by the key (post) of posts
+      post    likes, posts    covered: likes 1
+
+    Recommended order: likes, posts, follows
+    Its largest ceiling is 5 million rows, and no order's is lower.
+
+      Step             Ceiling    Weights
+      likes + posts  5 million    likes 1
+      + follows      5 million    likes 1
+
+      After likes + posts:
+      Column  In            Accounted for
+      reader  likes         covered: likes 1
+      author  posts         determined by the key (post) of posts
+      post    likes, posts  covered: likes 1
+
+    Your order: follows, likes, posts
+    Its largest ceiling is 10 trillion rows, where the recommended order's is 5 million.
+    It could balloon at !, though the tables and the final result stay within 5 million rows.
+
+      Step                 Ceiling     Weights
+      follows + likes  10 trillion  !  follows 1, likes 1
+      + posts            5 million     likes 1
+
+      After follows + likes:
+      Column  In              Accounted for
+      reader  follows, likes  covered: follows 1 + likes 1
+      author  follows         covered: follows 1
+      post    likes           covered: likes 1
+
+    Any order that starts with one of these could balloon.
+
+      Step                  Ceiling     Weights
+      follows + likes   10 trillion  !  follows 1, likes 1
+      follows + posts  1.6 trillion  !  follows 1, posts 1
+
+      After follows + likes:
+      Column  In              Accounted for
+      reader  follows, likes  covered: follows 1 + likes 1
+      author  follows         covered: follows 1
+      post    likes           covered: likes 1
+
+      After follows + posts:
+      Column  In              Accounted for
+      reader  follows         covered: follows 1
+      author  follows, posts  covered: follows 1 + posts 1
+      post    posts           covered: posts 1
+
+    """
+  expect_report("--short --explain", input, output)
+}
+
+test "--short leaves sizes and limits in full" with scenarios {
+  input = """
+    table items 4,000,000 rows (item_id, order_id) key (item_id)
+    table payments 1,200,000 rows (payment_id, order_id) key (payment_id)
+      at most 5 rows per (order_id)
+    """
+  output = """
+    The join has at most 20 million rows: 4,000,000 × 5.
+
+      Table                         Rows  Weight
+      items                    4,000,000  1
+      payments                 1,200,000  0
+      payments per (order_id)          5  1
+
+      Column                In               Accounted for
+      item_id               items            covered: items 1
+      order_id              items, payments  covered: items 1
+      payment_id            payments         determined by (order_id) and the place in payments
+      (place per order_id)  payments         covered: payments per (order_id) 1
+
+    Recommended order: items, payments
+    Its largest ceiling is 20 million rows, and no order's is lower.
+
+      Step                 Ceiling    Weights
+      items + payments  20 million    items 1, payments per (order_id) 1
+
+    """
+  expect_report("--short", input, output)
+}
+
+test "--short begins at a million" with scenarios {
+  input = """
+    table a 999,999 rows (x) distinct
+    table b 1,000,000 rows (y) distinct
+    table c 1 row (z) distinct
+    order b, c, a
+    """
+  output = """
+    The join has at most 1 trillion rows: 999,999 × 1,000,000 × 1.
+
+      Table       Rows  Weight
+      a        999,999  1
+      b      1,000,000  1
+      c              1  1
+
+      Column  In  Accounted for
+      x       a   covered: a 1
+      y       b   covered: b 1
+      z       c   covered: c 1
+
+    Recommended order: a, c, b
+    Its largest ceiling is 1 trillion rows, and no order's is lower.
+
+      Step                      Ceiling    Weights
+      a + c (cross product)     999,999    a 1, c 1
+      + b (cross product)    1 trillion    a 1, b 1, c 1
+
+    Your order: b, c, a
+    Its largest ceiling is 1 trillion rows, and no order's is lower.
+
+      Step                      Ceiling    Weights
+      b + c (cross product)   1 million    b 1, c 1
+      + a (cross product)    1 trillion    a 1, b 1, c 1
+
+    """
+  expect_report("--short", input, output)
+}
+
+test "--short gives a power of ten from 1,000 trillion on" with scenarios {
+  input = """
+    table a 999,600,000 rows (x) distinct
+    table b 1,000,000 rows (y) distinct
+    table c 1 row (z) distinct
+    table d 12,480 rows (w) distinct
+    order a, c, b, d
+    """
+  output = """
+    The join has at most 1.25e19 rows: 999,600,000 × 1,000,000 × 1 × 12,480.
+
+      Table         Rows  Weight
+      a      999,600,000  1
+      b        1,000,000  1
+      c                1  1
+      d           12,480  1
+
+      Column  In  Accounted for
+      x       a   covered: a 1
+      y       b   covered: b 1
+      z       c   covered: c 1
+      w       d   covered: d 1
+
+    Recommended order: c, d, b, a
+    Its largest ceiling is 1.25e19 rows, and no order's is lower.
+
+      Step                        Ceiling    Weights
+      c + d (cross product)        12,480    c 1, d 1
+      + b (cross product)    12.5 billion    b 1, c 1, d 1
+      + a (cross product)         1.25e19    a 1, b 1, c 1, d 1
+
+    Your order: a, c, b, d
+    Its largest ceiling is 1.25e19 rows, and no order's is lower.
+
+      Step                     Ceiling    Weights
+      a + c (cross product)  1 billion    a 1, c 1
+      + b (cross product)         1e15    a 1, b 1, c 1
+      + d (cross product)      1.25e19    a 1, b 1, c 1, d 1
+
+    """
+  expect_report("--short", input, output)
+}
+
+test "--short compares two ceilings in full where their short forms are the same" with scenarios {
+  input = """
+    table sales 4,996,000 rows (sale_id, day, shop) key (sale_id)
+    table days 2,000 rows (day) key (day)
+    table shops 2,500 rows (shop) key (shop)
+    order days, shops, sales
+    """
+  output = """
+    The join has at most 5 million rows.
+
+      Table       Rows  Weight
+      sales  4,996,000  1
+      days       2,000  0
+      shops      2,500  0
+
+      Column   In            Accounted for
+      sale_id  sales         covered: sales 1
+      day      sales, days   covered: sales 1
+      shop     sales, shops  covered: sales 1
+
+    Recommended order: sales, days, shops
+    Its largest ceiling is 5 million rows, and no order's is lower.
+
+      Step            Ceiling    Weights
+      sales + days  5 million    sales 1
+      + shops       5 million    sales 1
+
+    Your order: days, shops, sales
+    Its largest ceiling is 5,000,000 rows, where the recommended order's is 4,996,000.
+    It could balloon at !, though the tables and the final result stay within 5 million rows.
+
+      Step                            Ceiling     Weights
+      days + shops (cross product)  5 million  !  days 1, shops 1
+      + sales                       5 million     sales 1
+
+    """
+  expect_report("--short", input, output)
+}
+
+test "--short leaves a report with small ceilings as it is" with scenarios {
+  input = """
+    table r 10 rows (a, b) distinct
+    table s 20 rows (b, c) distinct
+    table t 30 rows (a, c) distinct
+    """
+  output = """
+    The join has at most 77 rows: 10^(1/2) × 20^(1/2) × 30^(1/2), rounded down.
+
+      Table  Rows  Weight
+      r        10  1/2
+      s        20  1/2
+      t        30  1/2
+
+      Column  In    Accounted for
+      a       r, t  covered: r 1/2 + t 1/2
+      b       r, s  covered: r 1/2 + s 1/2
+      c       s, t  covered: s 1/2 + t 1/2
+
+    Recommended order: r, s, t
+    Its largest ceiling is 200 rows, and no order's is lower.
+    Like every order, it could balloon at !, though the tables and the final result stay within 77 rows.
+
+      Step   Ceiling     Weights
+      r + s      200  !  r 1, s 1
+      + t         77     r 1/2, s 1/2, t 1/2
+
+    Any order that starts with one of these could balloon.
+
+      Step   Ceiling     Weights
+      s + t      600  !  s 1, t 1
+      r + t      300  !  r 1, t 1
+      r + s      200  !  r 1, s 1
+
+    """
+  expect_report("--short", input, output)
+}

@@ -7,23 +7,28 @@ import ./join { ColumnId, Join, Limit, Table, TableId }
 import ./orders
 import ./places { Place }
 import ./reasons
+import ./root { Root }
+import ./short
+
+// How big ceilings are written. Sizes and limits are always in full.
+pub type Notation = full | short
 
 // With `explains`, it accounts for the columns of every step, and not only of the whole join.
-pub fn render(found: Analysis, explains: Bool) -> Text {
-  var sections: List<Text> = [whole_join(found.join, found.whole)]
+pub fn render(found: Analysis, explains: Bool, notation: Notation) -> Text {
+  var sections: List<Text> = [whole_join(found.join, found.whole, notation)]
   if found.join.tables.size >= 2 {
-    sections.push(plan_section(found, "Recommended order", found.recommended, explains))
+    sections.push(plan_section(found, "Recommended order", found.recommended, explains, notation))
     for plan in found.asked {
-      sections.push(plan_section(found, "Your order", plan, explains))
+      sections.push(plan_section(found, "Your order", plan, explains, notation))
     }
 
     if found.as_listed is some(plan) {
-      sections.push(plan_section(found, "The order as listed", plan, explains))
+      sections.push(plan_section(found, "The order as listed", plan, explains, notation))
     }
   }
 
   if not found.risky_openings.is_empty() {
-    steps = step_table(found, found.risky_openings, explains)
+    steps = step_table(found, found.risky_openings, explains, notation)
     sections.push("Any order that starts with one of these could balloon.\n\n{steps}")
   }
 
@@ -31,7 +36,7 @@ pub fn render(found: Analysis, explains: Bool) -> Text {
 }
 
 // The ceiling on the whole join, and why it holds.
-fn whole_join(join: Join, bound: Ceiling) -> Text {
+fn whole_join(join: Join, bound: Ceiling, notation: Notation) -> Text {
   var powers = List<Text>()
   for id in weighted_factors(bound) {
     weight = weight_text(bound, id)
@@ -40,10 +45,13 @@ fn whole_join(join: Join, bound: Ceiling) -> Text {
     )
   }
 
-  rounding = if bound.value.degree == 1 { "" } else { ", rounded down" }
-  formula = if powers == [count_text(bound)] { "" } else { ": {powers.join(" × ")}{rounding}" }
+  rows = bound.value.floor
+  in_full = count_text(rows, :full)
+  is_shortened = count_text(rows, notation) != in_full
+  rounding = if bound.value.degree == 1 or is_shortened { "" } else { ", rounded down" }
+  formula = if powers == [in_full] { "" } else { ": {powers.join(" × ")}{rounding}" }
   [
-    "The join has at most {rows_text(bound.value.floor)}{formula}.\n",
+    "The join has at most {rows_text(rows, notation)}{formula}.\n",
     weight_table(join, bound),
     column_table(join, bound),
   ].join("\n") + repeats_note(join)
@@ -64,38 +72,53 @@ fn weight_table(join: Join, bound: Ceiling) -> Text {
   indented_table(rows, [:left, :right])
 }
 
-fn plan_section(found: Analysis, title: Str, plan: Plan, explains: Bool) -> Text {
+fn plan_section(
+  found: Analysis,
+  title: Str,
+  plan: Plan,
+  explains: Bool,
+  notation: Notation,
+) -> Text {
   peak = plan.peak().ceiling
   lowest = found.recommended.peak().ceiling
-  verdict = if peak.value.compare(lowest.value) == 0 {
-    "and no order's is lower"
-  } else if peak.value.floor == lowest.value.floor {
-    "where the recommended order's is lower by less than a row"
-  } else {
-    "where the recommended order's is {count_text(lowest)}"
-  }
-
   "{title}: {names_of(found.join, plan.order).join(", ")}\n"
-    + "Its largest ceiling is {rows_text(peak.value.floor)}, {verdict}.\n"
-    + "{balloon_warning(found, peak)}\n"
-    + step_table(found, plan.steps, explains)
+    + "Its largest ceiling is {verdict(peak.value, lowest.value, notation)}.\n"
+    + "{balloon_warning(found, peak, notation)}\n"
+    + step_table(found, plan.steps, explains, notation)
 }
 
-fn balloon_warning(found: Analysis, peak: Ceiling) -> Text {
+// Gives an order's largest ceiling, and says how it compares with the recommended order's.
+fn verdict(peak: Root, lowest: Root, notation: Notation) -> Text {
+  if peak.compare(lowest) == 0 {
+    return "{rows_text(peak.floor, notation)}, and no order's is lower"
+  }
+
+  look_alike = count_text(peak.floor, notation) == count_text(lowest.floor, notation)
+  compared_in: Notation = if look_alike { :full } else { notation }
+  other = if peak.floor == lowest.floor {
+    "lower by less than a row"
+  } else {
+    count_text(lowest.floor, compared_in)
+  }
+
+  "{rows_text(peak.floor, compared_in)}, where the recommended order's is {other}"
+}
+
+fn balloon_warning(found: Analysis, peak: Ceiling, notation: Notation) -> Text {
   if not analysis.could_balloon(peak, found.whole) { return "" }
   is_unavoidable = analysis.could_balloon(found.recommended.peak().ceiling, found.whole)
   subject = if is_unavoidable { "Like every order, it" } else { "It" }
-  limit = rows_text(analysis.balloon_limit(found.whole))
+  limit = rows_text(analysis.balloon_limit(found.whole), notation)
   "{subject} could balloon at !, though the tables and the final result stay within {limit}.\n"
 }
 
-fn step_table(found: Analysis, steps: [Step], explains: Bool) -> Text {
+fn step_table(found: Analysis, steps: [Step], explains: Bool, notation: Notation) -> Text {
   var rows: List<List<Text>> = [["Step", "Ceiling", "", "Weights"]]
   for step in steps {
     flag = if analysis.could_balloon(step.ceiling, found.whole) { "!" } else { "" }
     rows.push([
       step_name(found.join, step),
-      count_text(step.ceiling),
+      count_text(step.ceiling.value.floor, notation),
       flag,
       weights_text(found.join, step.ceiling),
     ])
@@ -156,10 +179,13 @@ fn named_weight(join: Join, bound: Ceiling, id: TableId) -> Text {
   "{name} {weight_text(bound, id)}"
 }
 
-fn count_text(bound: Ceiling) -> Text { bound.value.floor.decimal().with_commas() }
+fn count_text(rows: Nat, notation: Notation) -> Text {
+  if notation is :short and short.form_of(rows) is some(text) { return text }
+  rows.decimal().with_commas()
+}
 
-fn rows_text(rows: Nat) -> Text {
-  count = rows.decimal().with_commas()
+fn rows_text(rows: Nat, notation: Notation) -> Text {
+  count = count_text(rows, notation)
   if count == "1" { "1 row" } else { "{count} rows" }
 }
 

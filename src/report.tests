@@ -8,7 +8,7 @@ import ./samples
 
 fn report_on(text: Str) -> Text {
   join = description.parse(text).join
-  whole_join(join, covers.lowest_ceiling(join.tables))
+  whole_join(join, covers.lowest_ceiling(join.tables), :full)
 }
 
 test "shows the weights, and how they cover each column" {
@@ -61,7 +61,9 @@ test "marks a weight that reaches a column through keys" {
     .contains("covered: r 1/2 + s 1/2 (through keys)\n")
 }
 
-fn full_report(text: Str) -> Text { render(analysis.analyze(description.parse(text)), false) }
+fn full_report(text: Str) -> Text {
+  render(analysis.analyze(description.parse(text)), false, :full)
+}
 
 test "shows each step of the recommended order and of hers" {
   expect full_report("""
@@ -151,7 +153,7 @@ test "a single table has no order" {
 }
 
 fn read_back(text: Str) -> Report {
-  printed.read_report(render(analysis.analyze(description.parse(text)), true))
+  printed.read_report(render(analysis.analyze(description.parse(text)), true, :full))
 }
 
 test "every printed reason holds up" (seed: u32) {
