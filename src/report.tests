@@ -152,6 +152,33 @@ test "a single table has no order" {
   expect not full_report("table r 2 rows (a) order r").contains("order")
 }
 
+fn short_report(text: Str) -> Text {
+  render(analysis.analyze(description.parse(text)), false, :short)
+}
+
+test "no short form is below a size that real rows reach" {
+  // Any two tables of these sizes give 1,234,000 rows, so "1.23 million" would be false.
+  expect short_report("table r 1,234 rows (a) table s 1,000 rows (b)")
+    .starts_with("The join has at most 1.24 million rows: 1,234 × 1,000.\n")
+  expect short_report(triangle(1_234_000, 30, 30)).contains("stay within 1.24 million rows.\n")
+}
+
+test "an order that's worse by less than a row keeps its ceiling in full" {
+  // Her third step's ceiling is just above 1,073,280, and the whole join's is exactly that.
+  report = short_report(
+    triangle(260, 226, 290) + """
+
+      table u 260 rows (d) distinct
+      table v 4,128 rows (c, d) distinct
+      order r, s, t, u, v
+      """
+  )
+  expect report.lines().filter(line => line.starts_with("Its largest")) == [
+    "Its largest ceiling is 1.08 million rows, and no order's is lower.",
+    "Its largest ceiling is 1,073,280 rows, where the recommended order's is lower by less than a row.",
+  ]
+}
+
 fn read_back(text: Str) -> Report {
   printed.read_report(render(analysis.analyze(description.parse(text)), true, :full))
 }
