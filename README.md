@@ -7,6 +7,7 @@ orders that could balloon.
     stet release -o out/joinbound
     out/joinbound examples/follows.join
     out/joinbound --explain < examples/triangle.join
+    out/joinbound --short examples/payments.join
 
 ## Describing a join
 
@@ -67,6 +68,22 @@ The exit code is 0 for a report, even with flags, 1 for a mistake in the descrip
 option or a file that can't be read, 3 if output was lost, and 141 if its reader closed the pipe.
 It's 4 if the search for weights meets an exponent above 2^31, even on its way to simpler ones.
 
+## Short ceilings
+`--short` writes a ceiling of 1,000,000 or more with three significant digits. It always rounds up,
+so that the number is still a ceiling.
+
+| In full | Short |
+|-|-|
+| 999,999 | 999,999 |
+| 1,234,000 | 1.24 million |
+| 999,600,000 | 1 billion |
+| 4,800,000,000,000 | 4.8 trillion |
+| 1,250,000,000,000,000 | 1.25e15 |
+
+Sizes and limits stay in full in the formula and under Rows. So do two ceilings that a sentence
+compares, if their short forms would be the same. The orders, verdicts and flags go by the ceilings
+in full, so a step with a `!` may look no larger than the final result. It works with `--explain`.
+
 ## Limits
 Without its limit, examples/payments.join would get a ceiling of 4,800,000,000,000 rows:
 
@@ -102,6 +119,9 @@ that the report is written from. They don't say that a run finishes.
   more rows than its ceiling, even if the tables with no key repeat rows. src/guarantee.stet states
   this in terms of rows, for inner joins on equal columns.
 - Each ceiling is exactly the sizes and limits raised to its weights, rounded down.
+- The rounding for `--short` never lowers a ceiling. It gives the lowest number of three significant
+  digits that isn't below it, and leaves just the ceilings below 1,000,000 in full. Writing that
+  number with its unit or power of ten is only tested.
 - Comparing two ceilings gives the same answer as comparing their integer powers.
 - Where a column is called covered, the listed weights count toward it and add up to at least 1.
   Where it's called determined, the key is a real one, or a real limit's columns and place, of a
@@ -138,6 +158,8 @@ them, and is kept only if it's lower.
 - Writing the report, which includes placing each `!` and listing the worst first step first. Random
   reports are read back: their weights and reasons are checked against the description, their flags
   against the model, and their ceilings against rows that SQLite joins.
+- That `--short` changes nothing but how ceilings are written. Random reports are compared, line by
+  line, with the same reports in full.
 - The exit codes.
 
 **Time.** Typical joins of 40 tables take under a second, and so does a fact table with 200 lookups.
