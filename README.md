@@ -111,28 +111,29 @@ and gives it a weight, which counts toward that place alone:
   there may be no data that reaches it.
 
 ## What you can rely on
-The proofs start from the tables and orders as they were read, and stop at the numbers and reasons
-that the report is written from. They don't say that a run finishes.
+The proofs are about the numbers, orders and reasons that the program works out. Reading your
+description and writing the report are only tested, and nothing proves that a run finishes.
 
 **Proved**
 - No data that respects the sizes, keys and limits gives the whole join, or any step in the report,
   more rows than its ceiling, even if the tables with no key repeat rows. src/guarantee.stet states
   this in terms of rows, for inner joins on equal columns.
 - Each ceiling is exactly the sizes and limits raised to its weights, rounded down.
-- The rounding for `--short` never lowers a ceiling. It gives the lowest number of three significant
-  digits that isn't below it, and leaves just the ceilings below 1,000,000 in full. Writing that
-  number with its unit or power of ten is only tested.
-- Comparing two ceilings gives the same answer as comparing their integer powers.
+- The rounding for `--short` never lowers a ceiling. It goes up no further than it must to reach
+  three significant digits, and only a ceiling below 1,000,000 has no short form. Writing the
+  rounded number with its unit or power of ten is only tested.
+- The comparison that ranks steps and orders by their ceilings is exact, even where two round down
+  to the same number. The search for weights also has a quicker comparison, which is only tested.
 - Where a column is called covered, the listed weights count toward it and add up to at least 1.
-  Where it's called determined, the key is a real one, or a real limit's columns and place, of a
-  table that has the column. Such reasons never go in a circle.
+  Where it's called determined, a table with that column really has the key or the limit that's
+  named. Such reasons never go in a circle.
 - Every order in the report, including the recommended one, names each table once, and each of its
   steps has a ceiling for the tables joined so far. With two tables or more, every `order` line is
   reported on.
 - An order's largest ceiling is that of one of its steps, and none of its steps has a higher one.
-- The test for ballooning passes exactly when a step's ceiling is above every table's size and the
-  whole join's ceiling. The list of first steps has all the pairs of tables that share a column and
-  pass that test, and no others.
+- A step counts as one that could balloon exactly when its ceiling is above every table's size and
+  the whole join's ceiling. The list of first steps that could balloon has every such pair of tables
+  that share a column, and no others.
 - A join never has two columns that differ only in case, and a column is refused for its case only
   if it clashes with another. Which names count as differing only in case is only tested.
 
@@ -144,15 +145,14 @@ them, and is kept only if it's lower.
 
 **Only tested**
 - That no other weights give a lower ceiling. Random joins of up to eight tables are compared with a
-  model that tries every candidate (src/model.tests). On its way to the weights, the search uses
-  logarithms where the answer is far from a tie, and integer powers otherwise. With limits, it's
-  five tables against the model, and nine against the search that's used without limits.
+  model that tries every candidate (src/model.tests). With limits, joins of five tables are compared
+  with the model, and joins of nine with the search that's used without limits. The search's quicker
+  comparison uses logarithms where the answer is far from a tie, and integer powers otherwise.
 - That adding a limit, or lowering one, never raises a ceiling, and that a limit whose weight is 0
   is in none of a ceiling's reasons.
 - That no other order has a lower largest ceiling, which "no order's is lower" and "Like every
-  order" both rely on. Every order of up to seven tables is tried, with the model's ceilings, and
-  of nine with the program's own. With tenant columns, it's six and eight. With limits, it's five
-  and eight, and with both it's seven, with the program's own ceilings.
+  order" both rely on. The tests try every order of random joins, with and without tenant columns
+  and limits. The largest of these joins have seven to nine tables, depending on the kind.
 - Reading the description, and naming the line of a mistake. Every letter in Unicode is tried
   against its other case.
 - Writing the report, which includes placing each `!` and listing the worst first step first. Random
