@@ -94,3 +94,67 @@ README.md names each of these gaps, but they could hurt a user.
 - Times for about 1,400 joins of 20 to 40 tables: trees of foreign keys, stars, snowflakes and
   cycles, with and without limits and tenants. The only slow ones besides those above were
   warehouses of 30 tables with a limit on every foreign key, as README.md says.
+
+## 2027-01-07, second review, at 3d620bb
+The code is the same as in the review above, and its two bugs are still open. I found no wrong
+ceiling, wrong order or panic, but one more kind of warehouse that takes minutes.
+
+### Bug 3. A warehouse takes minutes if its fact tables use different keys of the dimensions
+There are 35 tables, with no tenant, limit or shared lookup. Each of 30 dimensions has two keys, an
+id and a code such as a SKU. Three fact tables refer to them by id, and two by code, as imported
+data often does. This Python program prints the description.
+
+    sizes = [343, 1044, 45598, 393, 609, 1390, 21, 636, 2160, 11705, 8, 73, 8, 13912, 4173, 4,
+        83151, 69408, 2771, 1862, 16, 3, 754, 5, 22, 38, 4, 386, 303, 19539]
+    facts = [
+        (36088791, "id", [0, 5, 6, 10, 12, 13, 14, 15, 16, 20, 24, 25, 26]),
+        (15569446, "id", [0, 1, 4, 5, 6, 7, 10, 11, 12, 13, 14, 16, 17, 20, 21, 23, 25, 26, 28,
+            29]),
+        (818063787, "id", [1, 2, 4, 7, 9, 11, 12, 13, 15, 16, 17, 18, 19, 21, 22, 27]),
+        (397719608, "code", [0, 1, 3, 5, 6, 8, 10, 13, 16, 17, 18, 20, 22, 23, 26, 27, 28]),
+        (1608156, "code", [0, 4, 5, 7, 8, 9, 10, 12, 13, 14, 17, 19, 24, 26, 27, 28, 29]),
+    ]
+    for i, rows in enumerate(sizes):
+        print(f"table d{i} {rows} rows (id{i}, code{i}) key (id{i}) key (code{i})")
+    for i, (rows, kind, ids) in enumerate(facts):
+        columns = ", ".join(f"{kind}{j}" for j in ids)
+        print(f"table f{i} {rows} rows ({columns}) distinct")
+
+- **Right answer:** a report in seconds. README.md says "a few seconds" for several fact tables that
+  share 30 dimensions. It warns of dimensions whose keys have several columns, but each of these has
+  one. With `"id"` for all five fact tables, it takes 0.4 s. Both give the whole join
+  698,690,856,220,750,938,522 rows, and the recommended order a largest ceiling of
+  33,006,598,657,754,556,320,640.
+- **What it did:** it took 276 s and 2.2 GB. Of 40 random warehouses of this shape, 9 ran past 8 s,
+  and two more that I timed took 218 and 272 s. With only one fact table by code, 5 of 40 took 10 to
+  52 s. With 30 tables, six of them fact tables, and each shared dimension used by code in one of
+  those, 16 of 40 ran past 8 s. The five that I timed took 38 to 209 s.
+
+### For the owner to decide
+README.md names these gaps, or ones much like them, but they could hurt a user.
+- **Looking up each tenant's plan turns 0.1 s into nearly 9 minutes.** Take Bug 1's input without
+  its last line, and give `tenants` a column `plan`. That still takes 0.1 s. Add
+  `table plans 4 rows (plan) key (plan)`, and it takes 520 s and 5.7 GB, for the same two ceilings.
+  README.md says that a tenant column that's missing from one table took 7 to 10 s for 25 tables. But
+  a lookup that all tenants share, such as plans or currencies, is common. Should it be quick too?
+- **Limits on the dimensions can be slow, even with none on a fact table.** I took 20 warehouses of
+  29 tables, in which every order's largest ceiling is above the whole join's. About two dimensions
+  in five got a lookup of their own, and a limit on its column. Four of them, now of 41 to 44
+  tables, took 9 to 36 s. Without the limits, none took over 2 s. README.md warns only of a limit on
+  every foreign key.
+
+### What I tried
+- About 200,000 joins of up to 12 tables, with twin dimensions, several keys, limits, and up to two
+  tenant columns. Each recommended order was compared with the best of all orders, worked out from
+  the printed ceilings of every set of tables. 4,300 had ten tables or more. Half of the joins were
+  bred, by small changes, to have few good orders. All agreed.
+- About 17,000 larger joins, most of 16 to 30 tables. Shuffling the tables and columns never changed
+  the whole join's ceiling or the recommended order's largest, and one more limit never raised them.
+- Times for about 3,000 joins, most of 20 to 40 tables: ids beside natural keys, link tables, nested
+  keys, tables of 200 columns, cycles with child tables, bridge tables, round sizes, an empty table,
+  and limits per tenant. Only the shapes above, and those in the first review, ran past 8 s. Bug 1
+  also happens when the extra key is on a dimension.
+- By hand: links, a named pipe that's written in two parts, `/dev/stdin`, odd file names, closed
+  input and output, a full disk, repeated options, the same description twice, UTF-16, other
+  countries' ways of writing numbers, and names in wide scripts.
+- I didn't go through README.md's proved list again, since the issue says to skip that.
