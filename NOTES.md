@@ -1,9 +1,7 @@
 # Notes
 
 ## Open questions about the spec
-- Is it right that `--short` always rounds up? The ticket says "rounded to three significant digits",
-  and all of its examples fit either way. But the nearest number to 1,234,000 is "1.23 million",
-  which real data could exceed, against rule 1. So it's written as "1.24 million".
+None.
 
 ## Rules that must always hold
 1. No data that respects the sizes, keys and limits gives more rows than a printed ceiling. That
