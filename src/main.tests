@@ -174,6 +174,89 @@ fn expect_report(arguments: Str, input: Str, output: Str) {
   })
 }
 
+test "an id that keys two tables gets an error and no report" with scenarios {
+  with_tool(() => {
+    (input, message) = each(
+      (
+        """
+          table orders 1,000 rows (id, customer_id) key (id)
+          table items 50,000 rows (id, order_id) key (id)
+          """,
+        "line 2, column 26: id is a key of both orders and items",
+      ),
+      (
+        """
+          table log 900 rows (ID, day) key (ID, day)
+          table staff 30 rows (ID) distinct
+          table users 500 rows (email, ID) key (email)
+            at most 1 row per (ID)
+          table cards 40 rows (ID, pin) key (ID)
+          """,
+        "line 3, column 30: ID is a key of both staff and users",
+      ),
+    )
+
+    expect run_command("", input: input) == CommandResult {
+      exit_code: 1,
+      stderr: "joinbound: {message}; rename one to keep them apart, or both to join them\n",
+    }
+  })
+}
+
+test "a name that only ends in id is like any other" with scenarios {
+  input = """
+    table orders 1,000 rows (orders.id, customer_id) key (orders.id)
+    table items 50,000 rows (id, orders.id) key (id)
+    """
+  output = """
+    The join has at most 50,000 rows.
+
+      Table     Rows  Weight
+      orders   1,000  0
+      items   50,000  1
+
+      Column       In             Accounted for
+      orders.id    orders, items  covered: items 1
+      customer_id  orders         determined by the key (orders.id) of orders
+      id           items          covered: items 1
+
+    Recommended order: orders, items
+    Its largest ceiling is 50,000 rows, and no order's is lower.
+
+      Step            Ceiling    Weights
+      orders + items   50,000    items 1
+
+    """
+  expect_report("", input, output)
+}
+
+test "an id that keys only one table by itself is joined on" with scenarios {
+  input = """
+    table orders 1,000 rows (id, customer_id) key (id)
+    table items 50,000 rows (id, line) key (id, line)
+    """
+  output = """
+    The join has at most 50,000 rows.
+
+      Table     Rows  Weight
+      orders   1,000  0
+      items   50,000  1
+
+      Column       In             Accounted for
+      id           orders, items  covered: items 1
+      customer_id  orders         determined by the key (id) of orders
+      line         items          covered: items 1
+
+    Recommended order: orders, items
+    Its largest ceiling is 50,000 rows, and no order's is lower.
+
+      Step            Ceiling    Weights
+      orders + items   50,000    items 1
+
+    """
+  expect_report("", input, output)
+}
+
 test "a limit bounds two one-to-many joins" with scenarios {
   input = """
     table orders 1,000,000 rows (order_id, customer_id) key (order_id)
