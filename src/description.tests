@@ -197,6 +197,49 @@ test "the first slip of case is blamed, wherever it is, and nothing else is" (se
   }
 }
 
+// Ways to describe a table that has a column X, and whether X is a key of it by itself.
+const key_forms: List<(Text, Bool)> = [
+  ("(X) key (X)", true),
+  ("(X) distinct", true),
+  ("(a, X) key (a) key (X)", true),
+  ("(a, X, b) at most 1 row per (X)", true),
+  ("(X) distinct key (X) at most 1 row per (X)", true),
+  ("(X)", false),
+  ("(X, a) distinct", false),
+  ("(a, X) key (a)", false),
+  ("(X, a, b) key (X, a) at most 1 row per (X, b)", false),
+  ("(X) at most 2 rows per (X)", false),
+]
+
+test "the second table that id keys by itself is blamed, and nothing else is" (seed: u32) {
+  var rng = random.new(seed)
+  bare: List<Text> = ["id", "ID", "Id", "iD"]
+  for name in bare + ["orders.id", "id2", "_id", "uuid", "İD", "ıd", "íd"] {
+    var text = "", keyed = List<Int>(), expected: Text = "no error"
+    for id in 0..1 + rng.below(5) {
+      (form, is_key) = key_forms[rng.below(key_forms.size)]
+      line = "table t{id} 5 rows {form}"
+      text.add("{line.replace("X", name)}\n")
+      if not is_key { continue }
+      if bare.has(name) and keyed is [first] {
+        expected = "{id + 1}:{line.find_or_end('X') + 1}: {name} is a key of both t{first} and "
+          + "t{id}; rename one to keep them apart, or both to join them"
+      }
+
+      keyed.push(id)
+    }
+
+    expect error_in(text) == expected
+  }
+}
+
+test "such an id is blamed ahead of a later mistake, and after a slip of case" {
+  first = "table r 5 rows (id) distinct\n"
+  expect error_in(first + "table s 5 rows (id) key (id){each(" ", "\n")}key (b)")
+    .starts_with("2:17: id is a key of both r and s;")
+  expect error_in(first + "table s 5 rows (ID) key (ID)") == clash_error(2, 17, "ID", "id", "r")
+}
+
 test "a line may end with LF, CR LF or CR" {
   line_end = each("\n", "\r\n", "\r")
   expect parse(sample.replace("\n", line_end)) == parse(sample)

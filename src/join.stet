@@ -48,6 +48,15 @@ pub type Join {
     if column is :named(name) { not @columns[..id].any(earlier => clashes(earlier, name)) }
   }
 
+  // No column that's called just `id` is, by itself, a key of two tables.
+  claim every later, each in @described {
+    every column in each.columns {
+      if is_called_id(@columns[column]) and each.keys.has([column]) {
+        every earlier in 0..later { not @described[earlier].keys.has([column]) }
+      }
+    }
+  }
+
 // A new column's name differs only in case from an earlier one's.
 pub data CaseClash { earlier: ColumnId }
 
@@ -91,6 +100,8 @@ pub fn Join.add_column(edit self, name: Str) -> ColumnId {
 fn clashes(earlier: Column, name: Str) -> Bool {
   earlier is :named(text) and names.differ_only_in_case(text, name)
 }
+
+fn is_called_id(column: Column) -> Bool { column is :named("id" | "ID" | "Id" | "iD") }
 
 pub fn Join.add_table(edit self, added: Table) {
   proved require are_named(added.columns, @columns)
