@@ -20,6 +20,7 @@ None.
 10. A ceiling that would be as low without limits uses none.
 11. `--short` changes how ceilings are written, and never the orders, weights, reasons, verdicts or
     `!` flags.
+12. A description in which `id` alone keys two tables never gets a ceiling.
 
 ## Other rules that a user would notice
 - A table with no key may repeat a row, so it has a weight of at least 1 unless one of its limits
@@ -65,6 +66,9 @@ None.
   that has the earlier one.
 - Turkish `İ` and `i` differ only in case, and so do `I` and `ı`, so `MÜŞTERİ_ID` and `müşteri_id`
   are refused. `ı` and `i` are different letters, and so are `İ` and `I`.
+- The error for an `id` that keys two tables points at that name in the second such table's list of
+  columns, spells it as written, and names the first two such tables. It comes ahead of any mistake
+  after that key. With `id` in one table and `ID` in another, the error is the one for case.
 - Case matters in a table's name, so `R` and `r` may be two tables, and `R` may have a column `r`. A
   `key` or an `order` has to spell a name as it was declared.
 - A size is a whole number up to 2^63 - 1. Commas or underscores have to mark thousands.

@@ -24,6 +24,11 @@ orders that could balloon.
   two names.
 - Two columns that differ only in case, such as `Customer_ID` and `customer_id`, are a mistake. Spell
   them alike to join them, or rename one.
+- It's a mistake for a column called just `id`, `ID`, `Id` or `iD` to be, by itself, a key of two
+  tables. Rename one to keep them apart, or both to join them. A limit of 1 on it counts as that key,
+  and so does `distinct` where it's the only column. **Only this slip is caught.** Any other name
+  that's shared by accident is joined on, as is an `id` that keys only one table by itself, and the
+  ceiling may then be too low for the join that you meant.
 - A size is the most rows that the table has. Use a true count or an overestimate.
 - `key (a, b)` says that no two rows agree on both a and b. A table may have several keys. A UNIQUE
   column that can be NULL isn't one, since NULLs repeat.
@@ -136,6 +141,8 @@ description and writing the report are only tested, and nothing proves that a ru
   that share a column, and no others.
 - A join never has two columns that differ only in case, and a column is refused for its case only
   if it clashes with another. Which names count as differing only in case is only tested.
+- A join never has an `id` that is, by itself, a key of two tables, and the check for one finds
+  nothing else. That `distinct` and a limit of 1 are read as keys is only tested.
 
 **Checked on every run:** a ceiling's weights cover every column in full, or leave it to a key, and
 each limit that it uses belongs to one of its tables. The program would stop before it printed one

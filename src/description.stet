@@ -5,7 +5,7 @@
 //     order visits, orders
 import scan { ParseError, Scanner }
 import unicode
-import ./join { ColumnId, Join, Limit, RowCount, Table, TableId, is_order }
+import ./join { ColumnId, IdClash, Join, Limit, RowCount, Table, TableId, are_named, is_order }
 
 pub type Description { pub readonly join: Join, pub readonly orders: List<List<TableId>> }
   claim every order in @orders { is_order(order, @join.tables.size) }
@@ -127,8 +127,9 @@ fn read_table(edit scanner: Scanner, edit join: Join) {
   }
 
   rows = read_size(edit scanner)
+  listed = read_column_list(edit scanner)
   var columns = List<ColumnId>()
-  for column in read_column_list(edit scanner) {
+  for column in listed {
     id = join.add_column(column.text) catch clash {
       fail scanner.error_at(column.offset, clash_message(join, name, column, clash.earlier))
     }
@@ -137,7 +138,7 @@ fn read_table(edit scanner: Scanner, edit join: Join) {
   }
 
   var added = Table { name: name.text, rows, columns, keys: [] }
-  read_keys_and_limits(edit scanner, join, edit added)
+  read_keys_and_limits(edit scanner, join, listed, edit added)
   join.add_table(added)
 }
 
@@ -148,11 +149,32 @@ fn clash_message(join: Join, table_name: Name, later: Name, earlier: ColumnId) -
     + "spell them alike to join them, or rename one"
 }
 
-fn read_keys_and_limits(edit scanner: Scanner, join: Join, edit owner: Table) {
+fn id_clash_error(
+  scanner: Scanner,
+  join: Join,
+  listed: [Name],
+  owner: Table,
+  clash: IdClash,
+) -> ParseError {
+  name = listed[clash.position]
+  message = "{name.text} is a key of both {join.described[clash.earlier].name} and {owner.name}; "
+    + "rename one to keep them apart, or both to join them"
+  scanner.error_at(name.offset, message)
+}
+
+// `listed` is the owner's list of columns, as it was written.
+fn read_keys_and_limits(edit scanner: Scanner, join: Join, listed: [Name], edit owner: Table) {
+  proved require are_named(owner.columns, join.columns)
   claim owner.columns == old owner.columns
+  claim if succeeds { join.id_clash(owner) is none }
 
   var limited = Set<List<ColumnId>>()
   loop {
+    // This is checked after each key, so that a later mistake can't hide it.
+    if join.id_clash(owner) is some(clash) {
+      fail id_clash_error(scanner, join, listed, owner, clash)
+    }
+
     _ = scanner.skip_to_token()
     start = scanner.offset()
     if eat_keyword(edit scanner, "distinct") {

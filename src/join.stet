@@ -60,6 +60,12 @@ pub type Join {
 // A new column's name differs only in case from an earlier one's.
 pub data CaseClash { earlier: ColumnId }
 
+// A column that's called just `id` is, by itself, a key of both a new table and an earlier one.
+pub data IdClash {
+  position: Size,  // among the new table's columns
+  earlier: TableId,
+}
+
 pub fn Join.new() -> Join {
   claim result.described.is_empty()
 
@@ -103,8 +109,26 @@ fn clashes(earlier: Column, name: Str) -> Bool {
 
 fn is_called_id(column: Column) -> Bool { column is :named("id" | "ID" | "Id" | "iD") }
 
-pub fn Join.add_table(edit self, added: Table) {
+// A table's own `id` seldom means the same as another's, so joining on it is likely to be a slip.
+pub fn Join.id_clash(self, added: Table) -> IdClash? {
   proved require are_named(added.columns, @columns)
+  claim (result is none) == every column in added.columns {
+    if is_called_id(@columns[column]) and added.keys.has([column]) {
+      every earlier in @described { not earlier.keys.has([column]) }
+    }
+  }
+
+  for position, column in added.columns {
+    if not (is_called_id(@columns[column]) and added.keys.has([column])) { continue }
+    earlier = @described.find_where(each => each.keys.has([column])) else continue
+    return IdClash { position, earlier }
+  }
+
+  none
+}
+
+pub fn Join.add_table(edit self, added: Table) {
+  proved require are_named(added.columns, @columns) and @id_clash(added) is none
   claim @described == old @described + [added]
 
   var numbered = added
