@@ -198,3 +198,24 @@ for seed in range(60):
     ]
     tenants = [table("tenants", 50, ["tenant"], "key (tenant)")] * (seed % 2)
     assert "Recommended order" in report_on(shared + tenants, seconds=15)
+
+# A tenant that's missing from one fact table's second key, and then from every dimension's key.
+dimension_sizes = [63409, 58240, 5, 7, 18186, 6484, 3264, 77, 1685, 1700, 1304, 16, 274, 186, 5669]
+dimension_sizes += [94773, 59194, 888, 317, 50, 4, 4, 390, 85, 162]
+facts = [
+    (876_858_909, [0, 4, 5, 6, 7, 8, 9, 12, 14, 16, 20, 23, 24]),
+    (8_620_510, [1, 5, 7, 8, 9, 11, 13, 14, 16, 17, 21]),
+    (154_266_107, [1, 2, 3, 5, 6, 9, 10, 11, 14, 16, 17, 18, 19, 21, 22, 24]),
+    (2_700_774, [0, 3, 7, 11, 12, 14, 15, 16, 19, 20, 22, 23]),
+]
+for in_key, last_key in ("tenant, ", "key (id3)"), ("", ""):
+    warehouse = [table("tenants", 50, ["tenant"], "key (tenant)")]
+    for i, rows in enumerate(dimension_sizes):
+        warehouse.append(table(f"d{i}", rows, ["tenant", f"k{i}"], f"key ({in_key}k{i})"))
+    for i, (rows, ids) in enumerate(facts):
+        key = ["tenant"] + [f"k{j}" for j in ids]
+        warehouse.append(table(f"f{i}", rows, [f"id{i}"] + key, f"key ({', '.join(key)})"))
+    assert ceilings_in(report_on(warehouse + [last_key], seconds=10)) == [
+        "1,444,546,512,147,065,445,909,587",
+        "2,374,700,262,314,291,642,704,680",
+    ]
