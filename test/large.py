@@ -130,9 +130,27 @@ tenancies = [
     ),
 ]
 
+
+def with_tenants(rng, tables):
+    """Puts a tenant in every table, but not in every key. Some tables get a uuid as one more key."""
+    columns, tenants = rng.choice(tenancies)
+    key_chance, changed = rng.choice([0, 0.5, 1]), []
+    for i, each in enumerate(tables):
+        each = each.replace("(", f"({columns}, ", -1 if rng.random() < key_chance else 1)
+        each = re.sub(r"(\(.*\)) distinct", r"\1 key \1", each)
+        if "key" in each and rng.random() < 0.3:
+            each = each.replace("(", f"(uuid{i}, ", 1) + f"key (uuid{i})\n"
+        changed.append(each)
+    return changed + tenants
+
+
+# Each is another way to build the same warehouse, so it changes neither of its two ceilings.
+variations = [with_tenants]
+
 # The slowest takes about a second, so the limits only catch a search that has gone exponential.
 for seed in range(60):
-    warehouse = random_warehouse(random.Random(seed), 25 + seed % 16)
+    rng = random.Random(seed)
+    warehouse = random_warehouse(rng, 25 + seed % 16)
     start = time.monotonic()
     expected = ceilings_in(report_on(warehouse, seconds=30))
     limit = 5 + 5 * (time.monotonic() - start)
@@ -140,6 +158,8 @@ for seed in range(60):
     columns, tenants = tenancies[seed % len(tenancies)]
     shared = [each.replace("(", f"({columns}, ") for each in warehouse]
     assert ceilings_in(report_on(shared + tenants, seconds=limit)) == expected, seed
+    for vary in variations:
+        assert ceilings_in(report_on(vary(rng, warehouse), seconds=limit)) == expected, (seed, vary)
 
 # Twenty tables with a limit on every foreign key.
 schema = """
