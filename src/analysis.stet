@@ -95,7 +95,7 @@ pub fn analyze(described: Description) -> Analysis {
 
   tables = described.join.tables
   whole = covers.lowest_ceiling(tables)
-  best = if tenants.has_tenant_column(described.join.described) {
+  best = if tenants.should_leave_out_shared_columns(described.join.described) {
     tenants.recommend(tables, whole.value)
   } else {
     orders.recommend(tables, whole.value)

@@ -9,7 +9,7 @@ fn recommended(text: Str) -> List<Text> {
   found.recommended.order.map(id => found.join.tables[id].name)
 }
 
-test "a tenant column is in every table and every key" {
+test "a small join leaves out a column that's in every table and every key" {
   (second, expected) = each(
     ("(t, b) key (t, b)", true),
     ("(t, b) distinct", true),
@@ -20,7 +20,16 @@ test "a tenant column is in every table and every key" {
   )
 
   join = description.parse("table r 5 rows (t, a) distinct table s 5 rows {second}").join
-  expect has_tenant_column(join.described) == expected
+  expect should_leave_out_shared_columns(join.described) == expected
+}
+
+test "and settles ties with one that some keys lack" {
+  expect recommended("""
+    table events 9,000 rows (event, user) key (event)
+    table users 50 rows (user) key (user)
+    table profiles 40 rows (user) key (user)
+    """)
+    == ["users", "profiles", "events"]
 }
 
 const shop = """
@@ -71,7 +80,18 @@ fn tenant_description(edit rng: Rng, table_count: Int) -> Text {
   }
 
   columns = if rng.chance(0.7) { "tenant" } else { "org, tenant" }
-  var lines = with_columns(plain, columns).lines().map(line => Text(line))
+  key_chance = [1.0, 1.0, 0.5, 0.0][rng.below(4)]
+  var lines = List<Text>()
+  for line in plain.lines() {
+    parts = line.split_text(" key ").list()
+    var changed = with_columns(parts[0], columns)
+    for key in parts[1..] {
+      changed.add(" key {if rng.chance(key_chance) { with_columns(key, columns) } else { key }}")
+    }
+
+    lines.push(changed)
+  }
+
   for id in 0..extra_count {
     rows = if rng.below(30) == 0 { 0 } else { [1, 3, 50, 1_000_000][rng.below(4)] }
     lines.push("table x{id} {rows} rows {tenant_tables[rng.below(tenant_tables.size)]}")
@@ -82,8 +102,12 @@ fn tenant_description(edit rng: Rng, table_count: Int) -> Text {
 }
 
 fn expect_lowest_peak(text: Str, ceilings: model.StepValues) {
-  order = analysis.analyze(description.parse(text)).recommended.order
-  expect not model.can_stay_below(ceilings, order.size, model.peak_of(ceilings, order))
+  found = analysis.analyze(description.parse(text))
+
+  // The second is how a join that's too large for the model would get its order.
+  for order in [found.recommended.order, recommend(found.join.tables, found.whole.value)] {
+    expect not model.can_stay_below(ceilings, order.size, model.peak_of(ceilings, order))
+  }
 }
 
 test "no order has a lower largest ceiling" (seed: u32) {
@@ -96,7 +120,7 @@ test "no order has a lower largest ceiling" (seed: u32) {
 test "nor in many more joins, of up to eight tables" {
   set_time_limit(120s)
   var rng = random.new(1)
-  for round in 0..300 {
+  for round in 0..600 {
     expect_best_order(tenant_description(edit rng, 3 + round % 6))
   }
 }
@@ -105,7 +129,7 @@ test "nor with limits, which may have the tenant, lack it, or have nothing else"
   set_time_limit(120s)
   per_tenant_chance = each(0.0, 0.4, 0.9)
   var rng = random.new(1)
-  for round in 0..200 {
+  for round in 0..400 {
     plain = tenant_description(edit rng, 3 + round % 5)
     var text = ""
     for line in with_limits(edit rng, plain, rng.below(6)).lines() {
