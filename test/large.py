@@ -239,3 +239,24 @@ for in_key, last_key in ("tenant, ", "key (id3)"), ("", ""):
         "1,444,546,512,147,065,445,909,587",
         "2,374,700,262,314,291,642,704,680",
     ]
+
+# Three fact tables refer to the dimensions by id, and two by code.
+dimension_sizes = [343, 1044, 45598, 393, 609, 1390, 21, 636, 2160, 11705, 8, 73, 8, 13912, 4173]
+dimension_sizes += [4, 83151, 69408, 2771, 1862, 16, 3, 754, 5, 22, 38, 4, 386, 303, 19539]
+facts = [
+    (36_088_791, [0, 5, 6, 10, 12, 13, 14, 15, 16, 20, 24, 25, 26]),
+    (15_569_446, [0, 1, 4, 5, 6, 7, 10, 11, 12, 13, 14, 16, 17, 20, 21, 23, 25, 26, 28, 29]),
+    (818_063_787, [1, 2, 4, 7, 9, 11, 12, 13, 15, 16, 17, 18, 19, 21, 22, 27]),
+    (397_719_608, [0, 1, 3, 5, 6, 8, 10, 13, 16, 17, 18, 20, 22, 23, 26, 27, 28]),
+    (1_608_156, [0, 4, 5, 7, 8, 9, 10, 12, 13, 14, 17, 19, 24, 26, 27, 28, 29]),
+]
+warehouse = [
+    table(f"d{i}", rows, [f"id{i}", f"code{i}"], f"key (id{i}) key (code{i})")
+    for i, rows in enumerate(dimension_sizes)
+]
+for i, (rows, ids) in enumerate(facts):
+    warehouse.append(table(f"f{i}", rows, [f"id{j}" if i < 3 else f"code{j}" for j in ids]))
+assert ceilings_in(report_on(warehouse, seconds=10)) == [
+    "698,690,856,220,750,938,522",
+    "33,006,598,657,754,556,320,640",
+]
