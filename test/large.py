@@ -144,8 +144,24 @@ def with_tenants(rng, tables):
     return changed + tenants
 
 
+def with_codes(rng, tables):
+    """Gives each dimension two more keys. Other tables may use one in place of its id."""
+    changed, ids = [], re.findall(r"table by_(\w+)", "".join(tables))
+    keys = {id: [id, f"code_{id}", f"maker_{id}, model_{id}"] for id in ids}
+    for each in tables:
+        if (id := each.split()[1].removeprefix("by_")) in keys:
+            each = each.replace(f"({id}", f"({', '.join(keys[id])}", 1)
+            each += "".join(f"key ({key})\n" for key in keys[id][1:])
+        else:
+            choices = rng.choice([[0], [1], [0, 1], [0, 1, 2]])
+            for id in ids:
+                each = re.sub(rf"\b{id}\b", keys[id][rng.choice(choices)], each)
+        changed.append(each)
+    return changed
+
+
 # Each is another way to build the same warehouse, so it changes neither of its two ceilings.
-variations = [with_tenants]
+variations = [with_codes, with_tenants]
 
 # The slowest takes about a second, so the limits only catch a search that has gone exponential.
 for seed in range(60):
@@ -158,8 +174,12 @@ for seed in range(60):
     columns, tenants = tenancies[seed % len(tenancies)]
     shared = [each.replace("(", f"({columns}, ") for each in warehouse]
     assert ceilings_in(report_on(shared + tenants, seconds=limit)) == expected, seed
+
+    combined = warehouse
     for vary in variations:
         assert ceilings_in(report_on(vary(rng, warehouse), seconds=limit)) == expected, (seed, vary)
+        combined = vary(rng, combined)
+    assert ceilings_in(report_on(combined, seconds=limit)) == expected, seed
 
 # Twenty tables with a limit on every foreign key.
 schema = """
