@@ -137,7 +137,7 @@ fn worth_joining(
   // A table that shares a column may avoid a cross product, so it's tried too, unless the order has
   // just taken one for the sake of a key.
   waiting = core.waiting(tables, order)
-  needed = core.next_tables(tables, order, waiting.map(each => each.column))
+  needed = core.next_tables(tables, order, waiting)
   is_committed = waiting.any(each => was_crossed(tables, order, each.id))
   remaining.filter(id => {
     needed.has(id) or not (is_committed or is_cross_product(tables, order, id))
@@ -158,10 +158,13 @@ type Core {
   others: List<TableId>,
 }
 
-// A table that the rest of the core only ever looks up, by one column. Joined before any table that
-// has the column, it multiplies the ceiling by its size. That only pays if it and other dimensions
-// complete one of a table's keys or limits. Otherwise it may as well come later.
-type Dimension { id: TableId, column: ColumnId }
+// A table that the rest of the core only ever looks up, by any of its keys. Joined before any table
+// that can look it up, it multiplies the ceiling by its size. That only pays if it and other
+// dimensions complete one of a table's keys or limits. Otherwise it may as well come later.
+type Dimension {
+  id: TableId,
+  columns: List<ColumnId>,  // its own and its twins', which are the dimensions that it looks up
+}
 
 fn Core.new(tables: [Table], all_ids: [TableId]) -> Core {
   var ids = copy all_ids
@@ -169,10 +172,10 @@ fn Core.new(tables: [Table], all_ids: [TableId]) -> Core {
     _ = ids.remove(at)
   }
 
-  dimensions = ids.filter_map(id => as_dimension(tables, ids, id))
+  dimensions = ids.filter(id => is_dimension(tables, ids, id)).sorted_by(id => tables[id].rows)
   Core {
-    dimensions: dimensions.sorted_by(each => tables[each.id].rows),
-    others: ids.filter(id => not dimensions.any(each => each.id == id)),
+    dimensions: dimensions.map(id => Dimension(tables, dimensions, id)),
+    others: ids.filter(id => not dimensions.has(id)),
   }
 }
 
@@ -188,28 +191,49 @@ fn has_any(each: Table, columns: [ColumnId]) -> Bool {
   columns.any(column => each.columns.has(column))
 }
 
-fn as_dimension(tables: [Table], among: [TableId], id: TableId) -> Dimension? {
-  others = among.filter(other => other != id)
-  [column] = tables[id].columns.filter(each => has_column(tables, others, each)) else return none
-  if tables[id].rows == 0 or not tables[id].keys.has([column]) { return none }
+fn can_look_up(each: Table, target: Table) -> Bool {
+  target.keys.any(key => key.all(column => each.columns.has(column)))
+}
+
+fn is_dimension(tables: [Table], among: [TableId], id: TableId) -> Bool {
+  each = tables[id]
+  neighbors = among.filter(other => other != id and has_any(tables[other], each.columns))
+  if each.rows == 0 or not neighbors.all(other => can_look_up(tables[other], each)) { return false }
 
   // A limit per tenant has no columns here. It may make the larger of two dimensions the better.
-  has_twin = others.any(other => tables[other].keys.has([column]))
-  if has_twin and tables[id].limits.any(limit => limit.columns.is_empty()) { return none }
-  Dimension { id, column }
+  has_twin = neighbors.any(other => can_look_up(each, tables[other]))
+  not (has_twin and each.limits.any(limit => limit.columns.is_empty()))
 }
 
-// The dimensions that have been joined ahead of every other table with their column.
+fn Dimension.new(tables: [Table], dimensions: [TableId], id: TableId) -> Dimension {
+  var twins: List<TableId> = [id], rest = dimensions.filter(other => other != id)
+  while rest.find_where(other => not is_cross_product(tables, twins, other)) is some(at) {
+    twins.push(rest.remove(at))
+  }
+
+  Dimension { id, columns: twins.flat_map(twin => tables[twin].columns) }
+}
+
+fn Dimension.meets(self, columns: [ColumnId]) -> Bool { @columns.any(each => columns.has(each)) }
+
+// The dimensions that have been joined ahead of all the other tables that can look them up.
 fn Core.waiting(self, tables: [Table], order: [TableId]) -> List<Dimension> {
   joined = @others.filter(id => order.has(id))
-  @dimensions.filter(each => order.has(each.id) and not has_column(tables, joined, each.column))
+  @dimensions.filter(each => {
+    order.has(each.id) and not joined.any(id => each.meets(tables[id].columns))
+  })
 }
 
-// The tables that have all the waiting columns, and a dimension toward each of their keys and
+// The tables that meet all the waiting dimensions, and a dimension toward each of their keys and
 // limits.
-fn Core.next_tables(self, tables: [Table], order: [TableId], waiting: [ColumnId]) -> List<TableId> {
+fn Core.next_tables(
+  self,
+  tables: [Table],
+  order: [TableId],
+  waiting: [Dimension],
+) -> List<TableId> {
   targets = @others.filter(id => {
-    not order.has(id) and waiting.all(column => tables[id].columns.has(column))
+    not order.has(id) and waiting.all(each => each.meets(tables[id].columns))
   })
 
   keys = targets.flat_map(id => tables[id].keys + tables[id].limits.map(limit => limit.columns))
@@ -222,13 +246,13 @@ fn Core.next_dimension(
   self,
   tables: [Table],
   order: [TableId],
-  waiting: [ColumnId],
+  waiting: [Dimension],
   key: [ColumnId],
 ) -> TableId? {
-  if not waiting.all(column => key.has(column)) { return none }
+  if not waiting.all(each => each.meets(key)) { return none }
   missing = key.filter(column => not has_column(tables, order, column))
-  if not missing.all(column => @dimensions.any(each => each.column == column)) { return none }
-  @dimensions.first_where(each => missing.has(each.column))?.id
+  if not missing.all(column => @dimensions.any(each => each.columns.has(column))) { return none }
+  @dimensions.first_where(each => each.meets(missing))?.id
 }
 
 // Only the peak decides which order wins. The rest breaks ties: finish what's been started, avoid a

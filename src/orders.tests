@@ -1,7 +1,7 @@
 import random
 import ./model
 import ./samples { random_description, tables_in, tangled_description, warehouse_description }
-import ./samples { any_description, schema_description, with_limits }
+import ./samples { any_description, keyed_warehouse_description, schema_description, with_limits }
 
 fn recommended(tables: [Table]) -> List<TableId> {
   recommend(tables, covers.lowest_ceiling(tables).value)
@@ -43,6 +43,16 @@ test "or by tables that each bring two of them" {
     table s 2 rows (c, d) key (c)
     table t 2 rows (e, f) key (e)
     """))
+}
+
+test "or by small tables that only lead to its columns, through a dimension's other key" {
+  var text = "table facts 1,000,000 rows (a_code, b_code, c_code) distinct\n"
+  for id in ["a", "b", "c"] {
+    text.add("table many_{id} 50 rows ({id}, {id}_code) key ({id}) key ({id}_code)\n")
+    text.add("table few_{id} 2 rows ({id}) distinct\n")
+  }
+
+  expect_lowest_peak(tables_in(text))
 }
 
 test "a limit's columns are completed as a key's are, even past the first step" {
@@ -91,6 +101,15 @@ test "nor in a warehouse where only the right cross products reach the lowest pe
   var rng = random.new(1)
   for _ in 0..150 {
     expect_best_order(tables_in(warehouse_description(edit rng, 9)))
+  }
+}
+
+test "nor where the dimensions have several keys, with or without limits" {
+  set_time_limit(120s)
+  var rng = random.new(1)
+  for round in 0..400 {
+    text = keyed_warehouse_description(edit rng, 6 + round % 4)
+    expect_best_order(tables_in(with_limits(edit rng, text, rng.below(2) * rng.below(5))))
   }
 }
 

@@ -85,6 +85,31 @@ pub fn warehouse_description(edit rng: Rng, table_count: Int) -> Text {
   text
 }
 
+// A warehouse whose dimensions may have a second key, or one of two columns. The other tables refer
+// to one by either key or by both, or now and then by only part of one. Some are twins.
+pub fn keyed_warehouse_description(edit rng: Rng, table_count: Int) -> Text {
+  fact_count = 1 + rng.below(3)
+  dimension_count = min(table_count - fact_count, 3 + rng.below(3))
+  var text = "", references = List<List<Text>>()
+  for id in 0..dimension_count {
+    first = if rng.chance(0.2) { "k{id}, v{id}" } else { "k{id}" }
+    keys: List<Text> = if rng.chance(0.6) { [first, "code{id}"] } else { [first] }
+    columns = keys.join(", ")
+    text.add("table t{id} {1 + rng.below(12)} rows ({columns}) key ({keys.join(") key (")})\n")
+    references.push(keys + keys + [columns, "k{id}"])
+  }
+
+  for id in dimension_count..table_count {
+    is_fact = id < dimension_count + fact_count
+    used = rng.sample(references, if is_fact { min(dimension_count, 2 + rng.below(3)) } else { 1 })
+    key = used.map(ways => ways[rng.below(ways.size)]).join(", ")
+    rows = if is_fact { 50 + rng.below(5_000) } else { 1 + rng.below(12) }
+    text.add("table t{id} {rows} rows ({key}) key ({key})\n")
+  }
+
+  text
+}
+
 // A random description or a tangled one.
 pub fn any_description(edit rng: Rng, table_count: Int) -> Text {
   if rng.chance(0.5) { return tangled_description(edit rng, table_count) }
