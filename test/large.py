@@ -280,3 +280,28 @@ assert ceilings_in(report_on(warehouse, seconds=10)) == [
     "698,690,856,220,750,938,522",
     "33,006,598,657,754,556,320,640",
 ]
+
+# Up to three dimensions share each of ten lookups.
+dimension_sizes = [36, 9, 191, 15, 6, 202, 42736, 12648, 8774, 31, 822, 55, 18, 9, 29, 47167]
+dimension_sizes += [16987, 13487, 12647, 23, 78, 2095, 6216, 22177, 28855]
+lookups = [(4, [10, 12, 21]), (4, [0, 9, 18]), (6, [9, 19]), (9, [2]), (27, [16, 17])]
+lookups += [(5, [2, 6, 13]), (5, [18, 23]), (71, [1]), (8, [3, 7, 19]), (3, [2, 9, 23])]
+facts = [
+    (20_796_024, [0, 1, 2, 5, 8, 10, 12, 13, 15, 16, 18, 20, 21]),
+    (471_060_288, [0, 1, 4, 5, 6, 9, 11, 14, 15, 16, 17, 18, 21, 23, 24]),
+    (115_759_918, [2, 3, 5, 7, 9, 10, 12, 14, 16, 17, 18, 21, 22]),
+    (10_983_426, [0, 2, 3, 8, 11, 13, 14, 16, 18, 19, 20, 23, 24]),
+    (87_965_618, [4, 9, 11, 13, 14, 15, 17, 19, 20, 22, 23, 24]),
+]
+warehouse = []
+for i, rows in enumerate(dimension_sizes):
+    columns = [f"s{j}" for j, (_, ids) in enumerate(lookups) if i in ids]
+    warehouse.append(table(f"d{i}", rows, [f"k{i}"] + columns, f"key (k{i})"))
+for i, (rows, _) in enumerate(lookups):
+    warehouse.append(table(f"l{i}", rows, [f"s{i}"], f"key (s{i})"))
+for i, (rows, ids) in enumerate(facts):
+    warehouse.append(table(f"f{i}", rows, [f"k{j}" for j in ids]))
+assert ceilings_in(report_on(warehouse, seconds=10)) == [
+    "31,723,732,435,625,931,027,570",
+    "53,863,718,593,181,742,181,010",
+]
