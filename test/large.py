@@ -144,6 +144,18 @@ def with_tenants(rng, tables):
     return changed + tenants
 
 
+def with_shared_lookups(rng, tables):
+    """Adds lookups that up to five tables share, which may be dimensions or earlier lookups."""
+    changed = list(tables)
+    users = [at for at, each in enumerate(tables) if each.startswith("table by_")]
+    for i in range(8):
+        for at in rng.sample(users, rng.randint(2, 5)):
+            changed[at] = changed[at].replace(")", f", s{i})", 1)
+        users.append(len(changed))
+        changed.append(table(f"by_s{i}", rng.randint(2, 80), [f"s{i}"], f"key (s{i})"))
+    return changed
+
+
 def with_codes(rng, tables):
     """Gives each dimension two more keys. Other tables may use one in place of its id."""
     changed, ids = [], re.findall(r"table by_(\w+)", "".join(tables))
@@ -161,7 +173,7 @@ def with_codes(rng, tables):
 
 
 # Each is another way to build the same warehouse, so it changes neither of its two ceilings.
-variations = [with_codes, with_tenants]
+variations = [with_shared_lookups, with_codes, with_tenants]
 
 # The slowest takes about a second, so the limits only catch a search that has gone exponential.
 for seed in range(60):
