@@ -47,9 +47,13 @@ None.
   (after the first step), then a step that isn't a cross product, then the smaller ceiling. Once it
   has crossed in a table toward another's key or limit, it goes on to complete that. So another
   order may have fewer cross products, or smaller ceilings at the steps that aren't the largest.
+- In a join of over ten tables whose best order is hard to find, ties are settled among fewer orders.
+  A table that can't lower any ceiling then comes as a lookup or at the end, even where it could have
+  avoided a cross product.
 - A tenant column is one that's in every table, whatever the keys are. A join with such columns takes
-  about as long as it does without them. In a join of up to ten tables, they count as ordinary
-  columns, unless one is also in every key of each table that it doesn't key by itself.
+  about as long as it does without them, unless a limit is on them alone. In a join of up to ten
+  tables, they count as ordinary columns, unless one is also in every key of each table that it
+  doesn't key by itself.
 - With a tenant column, ties are settled without the columns that every table has. The tables that
   those determine, such as a table of tenants, come at the start, with one other table that's small
   enough to keep the largest ceiling as low as it can be. With a limit on the tenant alone, the

@@ -44,8 +44,7 @@ pub fn recommend(tables: [Table], known_peak: Root) -> List<TableId> {
   recommend_by(tables, known_peak, joined => value_after(tables, joined))
 }
 
-// The same, where `value_of` gives the ceiling on some of the tables. This is Dijkstra's search
-// over sets of tables, where a path costs as much as its worst step.
+// The same, where `value_of` gives the ceiling on some of the tables.
 pub fn recommend_by<E>(
   tables: [Table],
   known_peak: Root,
@@ -56,23 +55,59 @@ pub fn recommend_by<E>(
   all_ids = as_listed(tables)
   if tables.size <= 2 { return all_ids }
 
-  var frontier = Heap<Prefix>(), seen = Set<List<TableId>>()
   least_peak = higher(known_peak, unavoidable_peak(all_ids, value_of))
-  core = Core(tables, all_ids)
-  for second in all_ids {
-    invariant every prefix in frontier.items() { is_selection(prefix.order, tables.size) }
 
-    for first in 0..second {
-      frontier.push(extended(tables, [first], second, least_peak, value_of), is_more_promising)
+  // The narrow search meets many of the sets that the wide one did.
+  var values = Map<List<TableId>, Root>()
+  for breadth in Breadth.all {
+    found = search(tables, breadth, least_peak, joined => {
+      values.get_or_insert_by(joined.sorted(), () => value_of(joined))
+    })
+
+    if found is some(order) { return order }
+  }
+
+  panic("a narrow search always finds an order")
+}
+
+// Either search finds the lowest peak. A narrow one tries only the steps that it needs for that. A
+// wide one tries more, to settle ties better, and hands over to a narrow one if they're too many.
+type Breadth = wide | narrow
+
+// Even a search that tries every set of this many tables takes a fraction of a second.
+pub const small_join_tables = 10
+
+// This is Dijkstra's search over sets of tables, where a path costs as much as its worst step.
+fn search<E>(
+  tables: [Table],
+  breadth: Breadth,
+  least_peak: Root,
+  value_of: fn([TableId]) -> Root fails E,
+) -> List<TableId>? {
+  claim if succeeds and result is some(order) { is_order(order, tables.size) }
+
+  all_ids = as_listed(tables)
+  core = Core(tables, all_ids)
+  var frontier = Heap<Prefix>(), seen = Set<List<TableId>>()
+  for first in worth_joining(tables, all_ids, core, breadth, []) {
+    for second in worth_joining(tables, all_ids, core, breadth, [first]) {
+      invariant every prefix in frontier.items() { is_selection(prefix.order, tables.size) }
+
+      (low, high) = (min(first, second), max(first, second))
+      if not seen.add([low, high]) { continue }
+      frontier.push(extended(tables, [low], high, least_peak, value_of), is_more_promising)
     }
   }
 
+  // That's enough for any small join, and for any search that seldom has to go back.
+  max_wide_sets = (1 << small_join_tables) + tables.size * tables.size
   while frontier.pop(is_more_promising) is some(prefix) {
     invariant every each in frontier.items() { is_selection(each.order, tables.size) }
 
     proof join.full_selection_is_order(prefix.order, tables.size)
     if prefix.order.size == tables.size { return prefix.order }
-    for next in worth_joining(tables, all_ids, core, prefix.order) {
+    if breadth is :wide and seen.size > max_wide_sets { return none }
+    for next in worth_joining(tables, all_ids, core, breadth, prefix.order) {
       // Peaks only rise, so the first way that's found to a set of tables is as good as any.
       if not seen.add(((copy prefix.order) + [next]).sorted()) { continue }
       frontier.push(extended(tables, prefix.order, next, prefix.peak, value_of), is_more_promising)
@@ -119,11 +154,13 @@ fn worth_joining(
   tables: [Table],
   all_ids: [TableId],
   core: Core,
+  breadth: Breadth,
   order: [TableId],
 ) -> List<TableId> {
   claim every id in result { all_ids.has(id) and not order.has(id) }
 
   remaining = all_ids.filter(id => not order.has(id))
+  if breadth is :wide and order.size < 2 { return remaining }
 
   // A table whose key is among the columns so far raises no ceiling, now or at any later step.
   lookups = remaining.filter(id => {
@@ -132,12 +169,18 @@ fn worth_joining(
 
   if lookups.min_by(id => tables[id].rows) is some(smallest) { return [smallest] }
 
-  if core.others.all(id => order.has(id)) { return remaining }
+  if core.others.all(id => order.has(id)) {
+    if breadth is :wide { return remaining }
+    finishing = core.finishing_tables(tables, remaining)
+    return remaining.filter(id => finishing.has(id))
+  }
+
+  waiting = core.waiting(tables, order)
+  needed = core.next_tables(tables, order, waiting)
+  if breadth is :narrow { return remaining.filter(id => needed.has(id)) }
 
   // A table that shares a column may avoid a cross product, so it's tried too, unless the order has
   // just taken one for the sake of a key.
-  waiting = core.waiting(tables, order)
-  needed = core.next_tables(tables, order, waiting)
   is_committed = waiting.any(each => was_crossed(tables, order, each.id))
   remaining.filter(id => {
     needed.has(id) or not (is_committed or is_cross_product(tables, order, id))
@@ -172,19 +215,31 @@ fn Core.new(tables: [Table], all_ids: [TableId]) -> Core {
     _ = ids.remove(at)
   }
 
-  dimensions = ids.filter(id => is_dimension(tables, ids, id)).sorted_by(id => tables[id].rows)
+  // A column that's in none of the core's keys or limits determines nothing there, so it doesn't
+  // matter which tables share it.
+  keyed = Set.of(ids.flat_map(id => keys_and_limits(tables[id]).join([])))
+  trimmed =
+    tables.map(each => Table { ..each, columns: each.columns.filter(column => keyed.has(column)) })
+
+  dimensions = ids.filter(id => is_dimension(trimmed, ids, id)).sorted_by(id => tables[id].rows)
   Core {
-    dimensions: dimensions.map(id => Dimension(tables, dimensions, id)),
+    dimensions: dimensions.map(id => Dimension(trimmed, dimensions, id)),
     others: ids.filter(id => not dimensions.has(id)),
   }
 }
 
 fn may_lower_a_ceiling(tables: [Table], among: [TableId], id: TableId) -> Bool {
-  tables[id].rows == 0 or among.any(other => {
-    other != id
-      and (tables[other].keys.any(key => has_any(tables[id], key))
-        or tables[other].limits.any(limit => has_any(tables[id], limit.columns)))
-  })
+  tables[id].rows == 0 or among.any(other => other != id and leads_to(tables[id], tables[other]))
+}
+
+// Whether a table has a column in one of the target's keys or limits.
+fn leads_to(each: Table, target: Table) -> Bool {
+  target.keys.any(key => has_any(each, key))
+    or target.limits.any(limit => has_any(each, limit.columns))
+}
+
+fn keys_and_limits(each: Table) -> List<List<ColumnId>> {
+  each.keys + each.limits.map(limit => limit.columns)
 }
 
 fn has_any(each: Table, columns: [ColumnId]) -> Bool {
@@ -236,7 +291,7 @@ fn Core.next_tables(
     not order.has(id) and waiting.all(each => each.meets(tables[id].columns))
   })
 
-  keys = targets.flat_map(id => tables[id].keys + tables[id].limits.map(limit => limit.columns))
+  keys = targets.flat_map(id => keys_and_limits(tables[id]))
   keys.filter_map(key => @next_dimension(tables, order, waiting, key)) + targets
 }
 
@@ -253,6 +308,15 @@ fn Core.next_dimension(
   missing = key.filter(column => not has_column(tables, order, column))
   if not missing.all(column => @dimensions.any(each => each.columns.has(column))) { return none }
   @dimensions.first_where(each => each.meets(missing))?.id
+}
+
+// Once `others` are all joined, these are steps that keep every later ceiling within the whole
+// join's: the smallest dimension that's left, and then any table that none of the rest leads to.
+fn Core.finishing_tables(self, tables: [Table], remaining: [TableId]) -> List<TableId> {
+  if @dimensions.first_where(each => remaining.has(each.id)) is some(each) { return [each.id] }
+  remaining.filter(id => {
+    not remaining.any(other => other != id and leads_to(tables[other], tables[id]))
+  })
 }
 
 // Only the peak decides which order wins. The rest breaks ties: finish what's been started, avoid a

@@ -1,10 +1,19 @@
 import random
+import ./join { Limit }
 import ./model
 import ./samples { random_description, tables_in, tangled_description, warehouse_description }
-import ./samples { any_description, keyed_warehouse_description, schema_description, with_limits }
+import ./samples { any_description, keyed_warehouse_description, schema_description }
+import ./samples { with_limits, with_shared_lookups }
 
 fn recommended(tables: [Table]) -> List<TableId> {
   recommend(tables, covers.lowest_ceiling(tables).value)
+}
+
+// The recommended order, and the one that a join too large for the wide search would get.
+fn both_orders(tables: [Table]) -> List<List<TableId>> {
+  whole = covers.lowest_ceiling(tables).value
+  narrow = search(tables, :narrow, whole, joined => value_after(tables, joined))
+  [recommended(tables), narrow else panic("the narrow search gave up")]
 }
 
 test "a lopsided triangle starts with its two small tables" {
@@ -113,6 +122,39 @@ test "nor where the dimensions have several keys, with or without limits" {
   }
 }
 
+test "nor where the tables share lookups" {
+  set_time_limit(120s)
+  var rng = random.new(1)
+  for round in 0..300 {
+    text = with_shared_lookups(edit rng, keyed_warehouse_description(edit rng, 5 + round % 2))
+    expect_best_order(tables_in(with_limits(edit rng, text, rng.below(2) * rng.below(5))))
+  }
+}
+
+// This is how tenants.stet searches: such a limit has no columns, and there are two tenants.
+test "nor in a narrow search with limits per tenant" {
+  set_time_limit(120s)
+  var rng = random.new(1)
+  for _ in 0..150 {
+    var tables = tables_in(keyed_warehouse_description(edit rng, 7)), real = List<Table>()
+    tenant = join.column_count(tables)
+    for edit each in tables {
+      each.rows += 1
+      rows = 2 + rng.below(3)
+      if rng.chance(0.3) { each.limits.push(Limit { rows, columns: [] }) }
+      limits = each.limits.map(_ => Limit { rows, columns: [tenant] })
+      keys = each.keys.map(key => key + [tenant])
+      real.push(Table { ..each, columns: each.columns + [tenant], keys, limits })
+    }
+
+    real.push(Table { name: "tenants", rows: 2, columns: [tenant], keys: [[tenant]] })
+    ceilings = all_ceilings(tables, joined => value_after(real, joined + [7]))
+    order = search(tables, :narrow, covers.lowest_value(real), ids => value_after(real, ids + [7]))
+      else panic("the narrow search gave up")
+    expect not model.can_stay_below(ceilings, 7, model.peak_of(ceilings, order))
+  }
+}
+
 test "nor with limits" (seed: u32) {
   var rng = random.new(seed)
   text = random_description(edit rng, 3 + Int(seed % 3))
@@ -134,17 +176,21 @@ test "nor with limits on eight tables, of any shape" {
   }
 }
 
-fn expect_best_order(tables: [Table]) {
+fn all_ceilings<E>(tables: [Table], value_of: fn([TableId]) -> Root fails E) -> model.StepValues {
   var ceilings = Map<List<TableId>, model.Value>()
   for bits in 0..1 << tables.size {
     joined = as_listed(tables).filter(id => ((bits >> id) & 1) == 1)
-    if joined.size >= 2 {
-      ceilings[joined] = model.value_of(ceiling_after(tables, joined).value)
-    }
+    if joined.size >= 2 { ceilings[joined] = model.value_of(value_of(joined)) }
   }
 
-  peak = model.peak_of(ceilings, recommended(tables))
-  expect not model.can_stay_below(ceilings, tables.size, peak)
+  ceilings
+}
+
+fn expect_best_order(tables: [Table]) {
+  ceilings = all_ceilings(tables, joined => ceiling_after(tables, joined).value)
+  for order in both_orders(tables) {
+    expect not model.can_stay_below(ceilings, tables.size, model.peak_of(ceilings, order))
+  }
 }
 
 test "forty small lookups don't make the search try their cross products" {
@@ -160,14 +206,14 @@ test "forty small lookups don't make the search try their cross products" {
 }
 
 fn expect_lowest_peak(tables: [Table]) {
-  order = recommended(tables)
-  expect order.sorted() == List.filled_by(tables.size, id => TableId(id))
-
   // The ceilings come from the model, so one that the search gets too high can't excuse an order.
   ceilings = model.step_values(tables)
   for joined, value in ceilings {
     expect model.compare(model.value_of(ceiling_after(tables, joined).value), value) == 0
   }
 
-  expect not model.can_stay_below(ceilings, tables.size, model.peak_of(ceilings, order))
+  for order in both_orders(tables) {
+    expect order.sorted() == List.filled_by(tables.size, id => TableId(id))
+    expect not model.can_stay_below(ceilings, tables.size, model.peak_of(ceilings, order))
+  }
 }

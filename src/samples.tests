@@ -110,6 +110,25 @@ pub fn keyed_warehouse_description(edit rng: Rng, table_count: Int) -> Text {
   text
 }
 
+// Adds two lookups to a description that has a line for each table. Any table may have their
+// columns, which are seldom in its key.
+pub fn with_shared_lookups(edit rng: Rng, text: Str) -> Text {
+  var lines = text.lines().map(line => Text(line))
+  for column in ["country", "region"] {
+    for edit line in lines {
+      if not rng.chance(0.4) { continue }
+      (listed, some(keys)) = line.cut(')') else panic("a table lists its columns")
+      ending = ", {column})"
+      line = if rng.chance(0.1) { line.replace(")", ending) } else { "{listed}{ending}{keys}" }
+    }
+
+    key = if rng.chance(0.8) { " distinct" } else { "" }
+    lines.push("table by_{column} {1 + rng.below(12)} rows ({column}){key}")
+  }
+
+  lines.join("\n")
+}
+
 // A random description or a tangled one.
 pub fn any_description(edit rng: Rng, table_count: Int) -> Text {
   if rng.chance(0.5) { return tangled_description(edit rng, table_count) }

@@ -9,13 +9,10 @@ import ./join { ColumnId, Limit, Table, TableId, is_order, is_selection }
 import ./orders
 import ./root { Root }
 
-// Even a search that tries every set of this many tables takes a fraction of a second.
-const small_join_tables = 10
-
 // Leaving them out never raises the largest ceiling, whatever the keys are. But a column that some
 // keys lack may be what the join is about, such as `user_id`, so a small join settles ties with it.
 pub fn should_leave_out_shared_columns(described: [Table]) -> Bool {
-  described.size > small_join_tables or has_column_in_every_key(described)
+  described.size > orders.small_join_tables or has_column_in_every_key(described)
 }
 
 // Whether a column is in every table and every key. A table of tenants may have other keys as well.
