@@ -56,18 +56,16 @@ pub fn recommend_by<E>(
   if tables.size <= 2 { return all_ids }
 
   least_peak = higher(known_peak, unavoidable_peak(all_ids, value_of))
-
-  // The narrow search meets many of the sets that the wide one did.
   var values = Map<List<TableId>, Root>()
-  for breadth in Breadth.all {
-    found = search(tables, breadth, least_peak, joined => {
-      values.get_or_insert_by(joined.sorted(), () => value_of(joined))
-    })
+  wide = search(tables, :wide, least_peak, joined => {
+    values.get_or_insert(joined.sorted(), value_of(joined))
+  })
 
-    if found is some(order) { return order }
-  }
+  if wide is some(order) { return order }
 
-  panic("a narrow search always finds an order")
+  // This meets many of the sets that the wide search did.
+  search(tables, :narrow, least_peak, joined => values.get(joined.sorted()) else value_of(joined))
+    else panic("a narrow search always finds an order")
 }
 
 // Either search finds the lowest peak. A narrow one tries only the steps that it needs for that. A
