@@ -317,3 +317,7 @@ assert ceilings_in(report_on(warehouse, seconds=10)) == [
     "31,723,732,435,625,931,027,570",
     "53,863,718,593,181,742,181,010",
 ]
+
+# The same, with each dimension called `distinct` as well, which its key already implies.
+restated = [each + "distinct\n" for each in warehouse[:25]] + warehouse[25:]
+assert ceilings_in(report_on(restated, seconds=10)) == ceilings_in(report_on(warehouse))
