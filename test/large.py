@@ -156,6 +156,18 @@ def with_shared_lookups(rng, tables):
     return changed
 
 
+def with_spare_keys(rng, tables):
+    """Calls each dimension distinct, or gives it a name that's unique together with a column."""
+    changed = []
+    for i, each in enumerate(tables):
+        if each.startswith("table by_"):
+            last = re.search(r"(\w+)\)", each)[1]
+            named = each.replace(")", f", name{i})", 1) + f"key ({last}, name{i})\n"
+            each = rng.choice([each + "distinct\n", named])
+        changed.append(each)
+    return changed
+
+
 def with_codes(rng, tables):
     """Gives each dimension two more keys. Other tables may use one in place of its id."""
     changed, ids = [], re.findall(r"table by_(\w+)", "".join(tables))
@@ -173,7 +185,7 @@ def with_codes(rng, tables):
 
 
 # Each is another way to build the same warehouse, so it changes neither of its two ceilings.
-variations = [with_shared_lookups, with_codes, with_tenants]
+variations = [with_shared_lookups, with_spare_keys, with_codes, with_tenants]
 
 # The slowest takes about a second, so the limits only catch a search that has gone exponential.
 for seed in range(60):
