@@ -77,13 +77,14 @@ pub const small_join_tables = 10
 
 // This is Dijkstra's search over sets of tables, where a path costs as much as its worst step.
 fn search<E>(
-  tables: [Table],
+  given: [Table],
   breadth: Breadth,
   least_peak: Root,
   value_of: fn([TableId]) -> Root fails E,
 ) -> List<TableId>? {
-  claim if succeeds and result is some(order) { is_order(order, tables.size) }
+  claim if succeeds and result is some(order) { is_order(order, given.size) }
 
+  tables = given.map(each => Table { ..each, keys: useful_keys(given, each) })
   all_ids = as_listed(tables)
   core = Core(tables, all_ids)
   var frontier = Heap<Prefix>(), seen = Set<List<TableId>>()
@@ -113,6 +114,18 @@ fn search<E>(
   }
 
   panic("every prefix can be completed")
+}
+
+// A key lowers no ceiling if it contains another key. Nor does one with a column that no other
+// table has, so long as its table has some key left.
+fn useful_keys(tables: [Table], owner: Table) -> List<List<ColumnId>> {
+  useful = owner.keys.filter(key => {
+    key.all(column => tables.count(each => each.columns.has(column)) > 1)
+      and not owner.keys.any(other => other.size < key.size and other.all(each => key.has(each)))
+  })
+
+  if not useful.is_empty() { return useful }
+  [owner.keys.min_by(key => key.size) else panic("every table has a key")]
 }
 
 // Every order has a step with all the tables but one. Starting from the lowest such ceiling spares
