@@ -159,7 +159,9 @@ them, and is kept only if it's lower.
   is in none of a ceiling's reasons.
 - That no other order has a lower largest ceiling, which "no order's is lower" and "Like every
   order" both rely on. The tests try every order of random joins, with and without tenant columns
-  and limits. The largest of these joins have seven to nine tables, depending on the kind.
+  and limits. The largest of these joins have seven to nine tables, depending on the kind, and the
+  narrower search that larger joins may need is tried on them too. Warehouses of 25 to 40 tables
+  have to keep their ceilings when they're given tenants, more keys or shared lookups.
 - Reading the description, and naming the line of a mistake. Every letter in Unicode is tried
   against its other case.
 - Writing the report, which includes placing each `!` and listing the worst first step first. Random
@@ -170,22 +172,24 @@ them, and is kept only if it's lower.
 - The exit codes.
 
 **Time.** Typical joins of 40 tables take under a second, and so does a fact table with 200 lookups.
-Several fact tables that share 30 dimensions can take a few seconds. A tenant column, which is one
-that's in every table and every key, adds next to nothing, and nor does a table of tenants. With a
-limit on every foreign key, typical joins of 20 tables take under a second, with or without a tenant
-column in each limit. But the searches are exact, and exponential at worst, and there's no time
-limit. These can be slow, and a few more tables make them far slower:
-- Several fact tables that share many dimensions, with a limit on every foreign key. The slowest of
-  some thousands with 20 tables took 4 seconds. A third of those with 30 tables and tight limits
-  took 5 seconds or more, and a third of those with 40 took over 30.
-- One table with very many limits. A fact table with 50 lookups and a limit for each took a second,
-  and one with 100 took 19 seconds.
-- Four or more fact tables whose shared dimensions have keys of several columns, not counting a
-  tenant column. One such join of 25 tables took 12 seconds.
-- Such a warehouse with a column that's nearly a tenant column, but is missing from one table or
-  from the dimensions' keys. 25 tables took 7 to 10 seconds. A limit on the tenant alone can
-  occasionally have the same effect.
-- Tables that overlap heavily. 30 that each had a random half of 30 columns took 11 seconds.
-- Weights with a common denominator in the thousands. 35 tables that were built to need one took
-  18 seconds.
-- A cycle that's built to defeat the search for an order. One among 20 tables took 21 seconds.
+So do several fact tables that share 30 dimensions, even if they use different keys of those, the keys
+have several columns, or the dimensions share lookups. A tenant column that's in every table adds
+next to nothing, whichever keys it's in, and nor does a table of tenants. With a limit on every
+foreign key, typical joins of 20 tables take under a second. But the searches are exact, and
+exponential at worst, and there's no time limit. Nothing is printed until they end. These can be
+slow, and a few more tables make them far slower:
+- A warehouse whose tenant column is missing from a table, such as a lookup of plans or countries.
+  Of 48 with 30 to 43 tables, 15 ran past 20 seconds. One of 31 tables was stopped after 9 minutes,
+  with 5 GB in use.
+- Several fact tables that share many dimensions, with a limit on every foreign key. With tight
+  limits, 7 of 18 with 30 tables took over 5 seconds, and half of those with 40 ran past 20.
+- A warehouse where the columns of the dimensions' lookups are also in other tables' keys or limits.
+  With such columns in the fact tables' keys, the slowest of 60 with about 40 tables took 21 seconds.
+  With limits on them in the dimensions, the slowest of 60 took 12 seconds. With a second table for
+  some lookups, the slowest of 400 took 4 seconds.
+- One table with very many limits. A fact table with 50 lookups and a limit for each took under a
+  second, and ones with 100 took up to 8 seconds.
+- Tables that overlap heavily, so that the weights need large denominators. 30 of one size that each
+  had a random half of 30 columns took up to 5 seconds. With 35, the exit code may be 4.
+- A cycle that's built to defeat the search for an order. A triangle beside a chain of tiny tables
+  took 5 seconds with 20 tables, and 24 with 22.
