@@ -172,9 +172,9 @@ them, and is kept only if it's lower.
 - The exit codes.
 
 **Time.** Typical joins of 40 tables take under a second, and so does a fact table with 200 lookups.
-So do several fact tables that share 30 dimensions, even if they use different keys of those, the keys
-have several columns, or the dimensions share lookups. A tenant column that's in every table adds
-next to nothing, whichever keys it's in, and nor does a table of tenants. With a limit on every
+So do several fact tables that share 30 dimensions, even if they use different keys of those, the
+keys have several columns, or the dimensions share lookups. A tenant column that's in every table
+adds next to nothing, whichever keys it's in, and nor does a table of tenants. With a limit on every
 foreign key, typical joins of 20 tables take under a second. But the searches are exact, and
 exponential at worst, and there's no time limit. Nothing is printed until they end. These can be
 slow, and a few more tables make them far slower:

@@ -9,6 +9,8 @@ proof fn bernoulli(p: Int, q: Int, n: Int) {
 
   if n > 0 {
     bernoulli(p, q, n - 1)
+
+    // Multiply both sides of that by p.
     lower = q.power(n - 1)
     mul_monotonic(n * p * lower, p.power(n) + (n - 1) * q * lower, p)
 
