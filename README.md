@@ -36,7 +36,8 @@ orders that could balloon.
   rows may repeat, and the ceilings allow for that.
 - `at most 5 rows per (a, b)` is a limit. It says that no more than five rows, counting repeats,
   agree on both a and b. A table may have several among its keys. A limit of 1 is a key.
-- Each `order` line asks about an order of your own. With none, the tables' order is checked.
+- Each `order` line asks about an order of your own, and has to name every table once. With none,
+  the tables' order is checked.
 
 ## Reading the report
 It begins with the whole join's ceiling, which is the product of the sizes, each raised to its
@@ -66,8 +67,10 @@ Then come the orders. For examples/follows.join:
       + posts                   5,000,000     likes 1
 
 A ceiling is a worst case, and not an estimate. With keys of several columns, it may be higher than
-any data can reach. An order adds one table at a time, so a plan that joins two intermediate results
-may stay small even where every order could balloon.
+any data can reach. A step could balloon, and gets a `!`, if its ceiling is above both the whole
+join's and the size of the largest table. That's judged by the ceilings in full, which are rounded
+down. An order adds one table at a time, and may have cross products. Plans that join two
+intermediate results aren't considered, and one may stay small even where every order could balloon.
 
 The exit code is 0 for a report, even with flags, 1 for a mistake in the description, 2 for a wrong
 option or a file that can't be read, 3 if output was lost, and 141 if its reader closed the pipe.
@@ -174,10 +177,10 @@ them, and is kept only if it's lower.
 **Time.** Typical joins of 40 tables take under a second, and so does a fact table with 200 lookups.
 So do several fact tables that share 30 dimensions, even if they use different keys of those, the
 keys have several columns, or the dimensions share lookups. A tenant column that's in every table
-adds next to nothing, whichever keys it's in, and nor does a table of tenants. With a limit on every
-foreign key, typical joins of 20 tables take under a second. But the searches are exact, and
-exponential at worst, and there's no time limit. Nothing is printed until they end. These can be
-slow, and a few more tables make them far slower:
+adds next to nothing, whichever keys it's in, unless a limit is on it alone. Nor does a table of
+tenants. With a limit on every foreign key, typical joins of 20 tables take under a second. But the
+searches are exact, and exponential at worst, and there's no time limit. Nothing is printed until
+they end. These can be slow, and a few more tables make them far slower:
 - A warehouse whose tenant column is missing from a table, such as a lookup of plans or countries.
   Of 48 with 30 to 43 tables, 15 ran past 20 seconds. One of 31 tables was stopped after 9 minutes,
   with 5 GB in use.
