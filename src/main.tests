@@ -8,8 +8,24 @@ const triangle = """
   """
 
 fn with_tool(scene: fn()) {
-  scenarios.run(main, autostart: false, files: [("triangle", triangle)], scene)
+  latin1 = concat([triangle, "\n# caf", [u8(0xe9)]])
+  scenarios.run(main, autostart: false, files: [("triangle", triangle), ("latin1", latin1)], scene)
 }
+
+fn expect_report(arguments: Str, input: Str, output: Str) {
+  with_tool(() => {
+    expect run_command(arguments, input: input) == CommandResult { exit_code: 0, stdout: output }
+  })
+}
+
+fn expect_error(arguments: Str, input: Str, exit_code: u8, message: Str) {
+  with_tool(() => {
+    expect run_command(arguments, input: input)
+      == CommandResult { exit_code, stderr: "joinbound: {message}\n" }
+  })
+}
+
+fn expect_mistake(input: Str, message: Str) { expect_error("", input, 1, message) }
 
 test "reads a file or standard input" with scenarios {
   with_tool(() => {
@@ -56,83 +72,81 @@ test "--explain accounts for the columns of an intermediate step" with scenarios
 }
 
 test "a mistake gets an error and no report" with scenarios {
-  with_tool(() => {
-    expect run_command("", input: triangle + "\norder r, s") == CommandResult {
-      exit_code: 1,
-      stderr: "joinbound: line 4, column 7: this order leaves out t\n",
-    }
+  expect_mistake(triangle + "\norder r, s", "line 4, column 7: this order leaves out t")
+}
 
-    write_file("latin1", concat([triangle, "\n# caf", [u8(0xe9)]]))
-    expect run_command("latin1") == CommandResult {
-      exit_code: 1,
-      stderr: "joinbound: line 4, column 6: this isn't UTF-8 text\n",
-    }
+test "a file that isn't UTF-8 gets an error and no report" with scenarios {
+  expect_error("latin1", "", 1, "line 4, column 6: this isn't UTF-8 text")
+}
 
-    expect run_command("x")
-      == CommandResult { exit_code: 2, stderr: "joinbound: \"x\": no such file or folder\n" }
-    expect run_command("--nonsense").exit_code == 2
-  })
+test "a missing file gets exit code 2" with scenarios {
+  expect_error("x", "", 2, "\"x\": no such file or folder")
+}
+
+test "a wrong option gets exit code 2" with scenarios {
+  with_tool(() => { expect run_command("--nonsense").exit_code == 2 })
 }
 
 test "columns that differ only in case get an error and no report" with scenarios {
-  with_tool(() => {
-    (input, message) = each(
-      (
-        """
-          table orders 1,000,000 rows (order_id, Customer_ID) key (order_id)
-          table customers 200,000 rows (customer_id) key (customer_id)
-          """,
-        "line 2, column 31: customer_id differs only in case from Customer_ID in orders",
-      ),
-      (
-        "table r 5 rows (a, x, X) distinct",
-        "line 1, column 23: X differs only in case from x in r",
-      ),
-      (
-        """
-          table a 5 rows (état) distinct
-          table b 6 rows (état) distinct
-          table c 7 rows (État) distinct
-          """,
-        "line 3, column 17: État differs only in case from état in a",
-      ),
-    )
+  (input, message) = each(
+    (
+      """
+        table orders 1,000,000 rows (order_id, Customer_ID) key (order_id)
+        table customers 200,000 rows (customer_id) key (customer_id)
+        """,
+      "line 2, column 31: customer_id differs only in case from Customer_ID in orders",
+    ),
+    ("table r 5 rows (a, x, X) distinct", "line 1, column 23: X differs only in case from x in r"),
+    (
+      """
+        table a 5 rows (état) distinct
+        table b 6 rows (état) distinct
+        table c 7 rows (État) distinct
+        """,
+      "line 3, column 17: État differs only in case from état in a",
+    ),
+  )
 
-    expect run_command("", input: input) == CommandResult {
-      exit_code: 1,
-      stderr: "joinbound: {message}; spell them alike to join them, or rename one\n",
-    }
-  })
+  expect_mistake(input, "{message}; spell them alike to join them, or rename one")
 }
 
-test "tables may differ only in case, and columns by an accent or a spelling" with scenarios {
-  with_tool(() => {
-    input = """
-      table R 10 rows (r, état, straße) key (r)
-      table r 20 rows (etat, strasse, r) key (etat)
+test "an id that keys two tables gets an error and no report" with scenarios {
+  (input, message) = each(
+    (
       """
-    expect run_command("", input: input).stdout == """
-      The join has at most 20 rows.
-
-        Table  Rows  Weight
-        R        10  0
-        r        20  1
-
-        Column   In    Accounted for
-        r        R, r  covered: r 1
-        état     R     determined by the key (r) of R
-        straße   R     determined by the key (r) of R
-        etat     r     covered: r 1
-        strasse  r     covered: r 1
-
-      Recommended order: R, r
-      Its largest ceiling is 20 rows, and no order's is lower.
-
-        Step   Ceiling    Weights
-        R + r       20    r 1
-
+        table orders 1,000 rows (id, customer_id) key (id)
+        table items 50,000 rows (id, order_id) key (id)
+        """,
+      "line 2, column 26: id is a key of both orders and items",
+    ),
+    (
       """
-  })
+        table log 900 rows (ID, day) key (ID, day)
+        table staff 30 rows (ID) distinct
+        table users 500 rows (email, ID) key (email)
+          at most 1 row per (ID)
+        table cards 40 rows (ID, pin) key (ID)
+        """,
+      "line 3, column 30: ID is a key of both staff and users",
+    ),
+  )
+
+  expect_mistake(input, "{message}; rename one to keep them apart, or both to join them")
+}
+
+test "a mistake in a limit gets an error and no report" with scenarios {
+  (input, message) = each(
+    (
+      "table r 5 rows (a, b) at most 0 rows per (a)\n",
+      "line 1, column 31: a limit has to be at least 1",
+    ),
+    (
+      "table r 50 rows (a, b, c) at most 1 row per (a, b)\n  at most 3 rows per (b, a)\n",
+      "line 2, column 3: r already has a limit on these columns",
+    ),
+  )
+
+  expect_mistake(input, message)
 }
 
 // One table more than `denominator`, and as many columns. Each table lacks one of the columns, and
@@ -147,17 +161,21 @@ fn tables_weighted(denominator: Int) -> Text {
     .join("")
 }
 
-test "weights with a denominator above 2^31 get exit code 4 and no report" with scenarios {
+test "weights with a small denominator are worked out" with scenarios {
   with_tool(() => {
     expect run_command("", input: tables_weighted(7)).stdout.contains("1,000^(1/7)")
-
-    // Together, these need a denominator of 6,692,786,100.
-    input = [4, 7, 9, 11, 13, 17, 19, 23, 25].map(tables_weighted).join("")
-    expect run_command("", input: input) == CommandResult {
-      exit_code: 4,
-      stderr: "joinbound: this join needs exponents above 2^31, which are too large to work out\n",
-    }
   })
+}
+
+test "weights with a denominator above 2^31 get exit code 4 and no report" with scenarios {
+  // Together, these need a denominator of 6,692,786,100.
+  input = [4, 7, 9, 11, 13, 17, 19, 23, 25].map(tables_weighted).join("")
+  expect_error(
+    "",
+    input,
+    4,
+    "this join needs exponents above 2^31, which are too large to work out",
+  )
 }
 
 test "a reader that goes away ends the tool with 141" with scenarios {
@@ -168,39 +186,33 @@ test "a reader that goes away ends the tool with 141" with scenarios {
   })
 }
 
-fn expect_report(arguments: Str, input: Str, output: Str) {
-  with_tool(() => {
-    expect run_command(arguments, input: input) == CommandResult { exit_code: 0, stdout: output }
-  })
-}
+test "tables may differ only in case, and columns by an accent or a spelling" with scenarios {
+  input = """
+    table R 10 rows (r, état, straße) key (r)
+    table r 20 rows (etat, strasse, r) key (etat)
+    """
+  output = """
+    The join has at most 20 rows.
 
-test "an id that keys two tables gets an error and no report" with scenarios {
-  with_tool(() => {
-    (input, message) = each(
-      (
-        """
-          table orders 1,000 rows (id, customer_id) key (id)
-          table items 50,000 rows (id, order_id) key (id)
-          """,
-        "line 2, column 26: id is a key of both orders and items",
-      ),
-      (
-        """
-          table log 900 rows (ID, day) key (ID, day)
-          table staff 30 rows (ID) distinct
-          table users 500 rows (email, ID) key (email)
-            at most 1 row per (ID)
-          table cards 40 rows (ID, pin) key (ID)
-          """,
-        "line 3, column 30: ID is a key of both staff and users",
-      ),
-    )
+      Table  Rows  Weight
+      R        10  0
+      r        20  1
 
-    expect run_command("", input: input) == CommandResult {
-      exit_code: 1,
-      stderr: "joinbound: {message}; rename one to keep them apart, or both to join them\n",
-    }
-  })
+      Column   In    Accounted for
+      r        R, r  covered: r 1
+      état     R     determined by the key (r) of R
+      straße   R     determined by the key (r) of R
+      etat     r     covered: r 1
+      strasse  r     covered: r 1
+
+    Recommended order: R, r
+    Its largest ceiling is 20 rows, and no order's is lower.
+
+      Step   Ceiling    Weights
+      R + r       20    r 1
+
+    """
+  expect_report("", input, output)
 }
 
 test "a name that only ends in id is like any other" with scenarios {
@@ -457,24 +469,6 @@ test "a limit that gains nothing isn't used, and a limit of 1 is a key" with sce
 
     """
   expect_report("", input, output)
-}
-
-test "a mistake in a limit gets an error and no report" with scenarios {
-  with_tool(() => {
-    (input, message) = each(
-      (
-        "table r 5 rows (a, b) at most 0 rows per (a)\n",
-        "line 1, column 31: a limit has to be at least 1",
-      ),
-      (
-        "table r 50 rows (a, b, c) at most 1 row per (a, b)\n  at most 3 rows per (b, a)\n",
-        "line 2, column 3: r already has a limit on these columns",
-      ),
-    )
-
-    expect run_command("", input: input)
-      == CommandResult { exit_code: 1, stderr: "joinbound: {message}\n" }
-  })
 }
 
 test "a cross product that completes a limit's columns may come first" with scenarios {
