@@ -75,12 +75,17 @@ test "a mistake gets an error and no report" with scenarios {
   expect_mistake(triangle + "\norder r, s", "line 4, column 7: this order leaves out t")
 }
 
+test "an unfinished line gets the error, though a comment and a table follow it" with scenarios {
+  input = "table r 5 rows (a, b  # unfinished\n\ntable s 5 rows (a)\n"
+  expect_error("-", input, 1, "line 1, column 21: expected a comma or `)`")
+}
+
 test "a file that isn't UTF-8 gets an error and no report" with scenarios {
   expect_error("latin1", "", 1, "line 4, column 6: this isn't UTF-8 text")
 }
 
 test "a missing file gets exit code 2" with scenarios {
-  expect_error("x", "", 2, "\"x\": no such file or folder")
+  expect_error("missing.join", "", 2, "\"missing.join\": no such file or folder")
 }
 
 test "a wrong option gets exit code 2" with scenarios {
@@ -128,6 +133,10 @@ test "an id that keys two tables gets an error and no report" with scenarios {
         table cards 40 rows (ID, pin) key (ID)
         """,
       "line 3, column 30: ID is a key of both staff and users",
+    ),
+    (
+      "table r 5 rows (id) distinct\ntable s 5 rows (b, id) key (id) key (c)\n",
+      "line 2, column 20: id is a key of both r and s",
     ),
   )
 
@@ -508,6 +517,186 @@ test "a cross product that completes a limit's columns may come first" with scen
 
     """
   expect_report("", input, output)
+}
+
+test "an empty table gives every table a weight of 1, and every limit 0" with scenarios {
+  input = """
+    table orders 900 rows (order_id, customer_id) key (order_id) at most 4 rows per (customer_id)
+    table refunds 0 rows (refund_id, order_id) key (refund_id)
+    table customers 30 rows (customer_id) distinct
+    """
+  output = """
+    The join has at most 0 rows: 900 × 0 × 30.
+
+      Table                     Rows  Weight
+      orders                     900  1
+      orders per (customer_id)     4  0
+      refunds                      0  1
+      customers                   30  1
+
+      Column       In                 Accounted for
+      order_id     orders, refunds    covered: orders 1 + refunds 1
+      customer_id  orders, customers  covered: orders 1 + customers 1
+      refund_id    refunds            covered: refunds 1
+
+    Recommended order: orders, refunds, customers
+    Its largest ceiling is 0 rows, and no order's is lower.
+
+      Step              Ceiling    Weights
+      orders + refunds        0    orders 1, refunds 1
+      + customers             0    orders 1, refunds 1, customers 1
+
+    """
+  expect_report("", input, output)
+}
+
+test "a weight may reach a column through either of a table's keys" with scenarios {
+  input = """
+    table r 100 rows (a, user_id) distinct
+    table users 1000000 rows (user_id, email) key (user_id) key (email)
+    table s 200 rows (email, c) distinct
+    table t 300 rows (a, c) distinct
+    """
+  output = """
+    The join has at most 2,449 rows: 100^(1/2) × 200^(1/2) × 300^(1/2), rounded down.
+
+      Table       Rows  Weight
+      r            100  1/2
+      users  1,000,000  0
+      s            200  1/2
+      t            300  1/2
+
+      Column   In        Accounted for
+      a        r, t      covered: r 1/2 + t 1/2
+      user_id  r, users  covered: r 1/2 + s 1/2 (through keys)
+      email    users, s  covered: s 1/2 + r 1/2 (through keys)
+      c        s, t      covered: s 1/2 + t 1/2
+
+    Recommended order: r, users, s, t
+    Its largest ceiling is 20,000 rows, and no order's is lower.
+
+      Step       Ceiling    Weights
+      r + users      100    r 1
+      + s         20,000    r 1, s 1
+      + t          2,449    r 1/2, s 1/2, t 1/2
+
+    """
+  expect_report("", input, output)
+}
+
+test "a table of tenants is looked up in the first step" with scenarios {
+  input = """
+    table sales 1000 rows (tenant, day, shop, total) key (tenant, day, shop)
+    table days 7 rows (tenant, day) distinct
+    table shops 10 rows (tenant, shop) distinct
+    table tenants 3 rows (tenant) distinct
+    """
+  output = """
+    The join has at most 70 rows: 7 × 10.
+
+      Table     Rows  Weight
+      sales    1,000  0
+      days         7  1
+      shops       10  1
+      tenants      3  0
+
+      Column  In                           Accounted for
+      tenant  sales, days, shops, tenants  covered: days 1 + shops 1
+      day     sales, days                  covered: days 1
+      shop    sales, shops                 covered: shops 1
+      total   sales                        determined by the key (tenant, day, shop) of sales
+
+    Recommended order: days, tenants, shops, sales
+    Its largest ceiling is 70 rows, and no order's is lower.
+
+      Step            Ceiling    Weights
+      days + tenants        7    days 1
+      + shops              70    days 1, shops 1
+      + sales              70    days 1, shops 1
+
+    The order as listed: sales, days, shops, tenants
+    Its largest ceiling is 1,000 rows, where the recommended order's is 70.
+
+      Step          Ceiling    Weights
+      sales + days    1,000    sales 1
+      + shops            70    days 1, shops 1
+      + tenants          70    days 1, shops 1
+
+    """
+  expect_report("", input, output)
+}
+
+test "limits per tenant are multiplied by the number of tenants" with scenarios {
+  input = """
+    table users 5000 rows (tenant, user_id) distinct at most 40 rows per (tenant)
+    table projects 9000 rows (tenant, project_id) distinct at most 25 rows per (tenant)
+    table tenants 20 rows (tenant) distinct
+    """
+  output = """
+    The join has at most 20,000 rows: 40 × 25 × 20.
+
+      Table                   Rows  Weight
+      users                  5,000  0
+      users per (tenant)        40  1
+      projects               9,000  0
+      projects per (tenant)     25  1
+      tenants                   20  1
+
+      Column              In                        Accounted for
+      tenant              users, projects, tenants  covered: tenants 1
+      user_id             users                     determined by (tenant) and the place in users
+      project_id          projects                  determined by (tenant) and the place in projects
+      (place per tenant)  users                     covered: users per (tenant) 1
+      (place per tenant)  projects                  covered: projects per (tenant) 1
+
+    Recommended order: users, tenants, projects
+    Its largest ceiling is 20,000 rows, and no order's is lower.
+
+      Step             Ceiling    Weights
+      users + tenants      800    users per (tenant) 1, tenants 1
+      + projects        20,000    users per (tenant) 1, projects per (tenant) 1, tenants 1
+
+    The order as listed: users, projects, tenants
+    Its largest ceiling is 125,000 rows, where the recommended order's is 20,000.
+    It could balloon at !, though the tables and the final result stay within 20,000 rows.
+
+      Step              Ceiling     Weights
+      users + projects  125,000  !  users 1, projects per (tenant) 1
+      + tenants          20,000     users per (tenant) 1, projects per (tenant) 1, tenants 1
+
+    Any order that starts with one of these could balloon.
+
+      Step              Ceiling     Weights
+      users + projects  125,000  !  users 1, projects per (tenant) 1
+
+    """
+  expect_report("", input, output)
+}
+
+test "a file of one table, with CR LF and an order, gets a report with no orders" with scenarios {
+  lines: List<Text> = [
+    "# One table has no steps.",
+    "table visits 80_000 rows (customer_id, day)",
+    "order visits",
+  ]
+  output = """
+    The join has at most 80,000 rows.
+
+      Table     Rows  Weight
+      visits  80,000  1
+
+      Column        In      Accounted for
+      customer_id   visits  covered: visits 1
+      day           visits  covered: visits 1
+      (row number)  visits  covered: visits 1
+
+      With no key, rows may repeat in visits. A `key` or `distinct` may lower the ceilings.
+
+    """
+  with_tool(() => {
+    write_file("one.join", lines.join("\r\n") + "\r\n")
+    expect run_command("one.join") == CommandResult { exit_code: 0, stdout: output }
+  })
 }
 
 test "--short writes every ceiling in short form, and leaves out \"rounded down\"" with scenarios {
