@@ -1,6 +1,7 @@
 import random
 import ./join { Limit }
 import ./model
+import ./peaks { ceilings_by, expect_lowest_peak, model_ceilings, program_ceilings }
 import ./samples { random_description, tables_in, tangled_description, warehouse_description }
 import ./samples { any_description, keyed_warehouse_description, schema_description }
 import ./samples { with_limits, with_shared_lookups }
@@ -10,7 +11,7 @@ fn recommended(tables: [Table]) -> List<TableId> {
 }
 
 // The recommended order, and the one that a join too large for the wide search would get.
-fn both_orders(tables: [Table]) -> List<List<TableId>> {
+fn wide_and_narrow_orders(tables: [Table]) -> List<List<TableId>> {
   whole = covers.lowest_ceiling(tables).value
   narrow = search(tables, :narrow, whole, joined => value_after(tables, joined))
   [recommended(tables), narrow else panic("the narrow search gave up")]
@@ -42,16 +43,18 @@ test "a key is completed by the smallest table for each of its columns" {
     text.add("table few_{column} 2 rows ({column}) distinct\n")
   }
 
-  expect_lowest_peak(tables_in(text))
+  tables = tables_in(text)
+  expect_lowest_peak(wide_and_narrow_orders(tables), model_ceilings(tables))
 }
 
 test "or by tables that each bring two of them" {
-  expect_lowest_peak(tables_in("""
+  tables = tables_in("""
     table facts 1,000,000 rows (a, b, c, d, e, f) distinct
     table r 2 rows (a, b) key (a)
     table s 2 rows (c, d) key (c)
     table t 2 rows (e, f) key (e)
-    """))
+    """)
+  expect_lowest_peak(wide_and_narrow_orders(tables), model_ceilings(tables))
 }
 
 test "or by small tables that only lead to its columns, through a dimension's other key" {
@@ -61,7 +64,8 @@ test "or by small tables that only lead to its columns, through a dimension's ot
     text.add("table few_{id} 2 rows ({id}) distinct\n")
   }
 
-  expect_lowest_peak(tables_in(text))
+  tables = tables_in(text)
+  expect_lowest_peak(wide_and_narrow_orders(tables), model_ceilings(tables))
 }
 
 test "a limit's columns are completed as a key's are, even past the first step" {
@@ -80,7 +84,8 @@ test "one table or two have only one order" {
 
 test "no order has a lower largest ceiling" (seed: u32) {
   var rng = random.new(seed)
-  expect_lowest_peak(tables_in(random_description(edit rng, 3 + Int(seed % 4))))
+  tables = tables_in(random_description(edit rng, 3 + Int(seed % 4)))
+  expect_lowest_peak(wide_and_narrow_orders(tables), model_ceilings(tables))
 }
 
 test "nor when tables hang off a triangle" (seed: u32) {
@@ -91,25 +96,28 @@ test "nor when tables hang off a triangle" (seed: u32) {
     table t 30 rows (c, x, z) key (x, z)
 
     """
-  expect_lowest_peak(tables_in(triangle + random_description(edit rng, 1 + Int(seed % 3))))
+  tables = tables_in(triangle + random_description(edit rng, 1 + Int(seed % 3)))
+  expect_lowest_peak(wide_and_narrow_orders(tables), model_ceilings(tables))
 }
 
 test "nor when the orders are close, and the weights are fractions" (seed: u32) {
   var rng = random.new(seed)
-  expect_lowest_peak(tables_in(tangled_description(edit rng, 5 + Int(seed % 3))))
+  tables = tables_in(tangled_description(edit rng, 5 + Int(seed % 3)))
+  expect_lowest_peak(wide_and_narrow_orders(tables), model_ceilings(tables))
 }
 
 test "nor in a warehouse" (seed: u32) {
   var rng = random.new(seed)
-  expect_lowest_peak(tables_in(warehouse_description(edit rng, 5 + Int(seed % 3))))
+  tables = tables_in(warehouse_description(edit rng, 5 + Int(seed % 3)))
+  expect_lowest_peak(wide_and_narrow_orders(tables), model_ceilings(tables))
 }
 
-// The model's ceilings are too slow for this many, so only the search for an order is on trial.
 test "nor in a warehouse where only the right cross products reach the lowest peak" {
   set_time_limit(120s)
   var rng = random.new(1)
   for _ in 0..150 {
-    expect_best_order(tables_in(warehouse_description(edit rng, 9)))
+    tables = tables_in(warehouse_description(edit rng, 9))
+    expect_lowest_peak(wide_and_narrow_orders(tables), program_ceilings(tables))
   }
 }
 
@@ -118,7 +126,8 @@ test "nor where the dimensions have several keys, with or without limits" {
   var rng = random.new(1)
   for round in 0..400 {
     text = keyed_warehouse_description(edit rng, 6 + round % 4)
-    expect_best_order(tables_in(with_limits(edit rng, text, rng.below(2) * rng.below(5))))
+    tables = tables_in(with_limits(edit rng, text, rng.below(2) * rng.below(5)))
+    expect_lowest_peak(wide_and_narrow_orders(tables), program_ceilings(tables))
   }
 }
 
@@ -127,7 +136,8 @@ test "nor where the tables share lookups" {
   var rng = random.new(1)
   for round in 0..300 {
     text = with_shared_lookups(edit rng, keyed_warehouse_description(edit rng, 5 + round % 2))
-    expect_best_order(tables_in(with_limits(edit rng, text, rng.below(2) * rng.below(5))))
+    tables = tables_in(with_limits(edit rng, text, rng.below(2) * rng.below(5)))
+    expect_lowest_peak(wide_and_narrow_orders(tables), program_ceilings(tables))
   }
 }
 
@@ -158,17 +168,18 @@ test "nor in a narrow search with limits per tenant" {
     }
 
     real.push(Table { name: "tenants", rows: 2, columns: [tenant], keys: [[tenant]] })
-    ceilings = all_ceilings(tables, joined => value_after(real, joined + [7]))
+    ceilings = ceilings_by(tables.size, joined => value_after(real, joined + [7]))
     order = search(tables, :narrow, covers.lowest_value(real), ids => value_after(real, ids + [7]))
       else panic("the narrow search gave up")
-    expect not model.can_stay_below(ceilings, 7, model.peak_of(ceilings, order))
+    expect_lowest_peak([order], ceilings)
   }
 }
 
 test "nor with limits" (seed: u32) {
   var rng = random.new(seed)
   text = random_description(edit rng, 3 + Int(seed % 3))
-  expect_lowest_peak(tables_in(with_limits(edit rng, text, 3)))
+  tables = tables_in(with_limits(edit rng, text, 3))
+  expect_lowest_peak(wide_and_narrow_orders(tables), model_ceilings(tables))
 }
 
 test "nor with limits on eight tables, of any shape" {
@@ -182,24 +193,8 @@ test "nor with limits on eight tables, of any shape" {
       else => schema_description(edit rng, 8)
     }
 
-    expect_best_order(tables_in(with_limits(edit rng, text, 1 + rng.below(12))))
-  }
-}
-
-fn all_ceilings<E>(tables: [Table], value_of: fn([TableId]) -> Root fails E) -> model.StepValues {
-  var ceilings = Map<List<TableId>, model.Value>()
-  for bits in 0..1 << tables.size {
-    joined = as_listed(tables).filter(id => ((bits >> id) & 1) == 1)
-    if joined.size >= 2 { ceilings[joined] = model.value_of(value_of(joined)) }
-  }
-
-  ceilings
-}
-
-fn expect_best_order(tables: [Table]) {
-  ceilings = all_ceilings(tables, joined => ceiling_after(tables, joined).value)
-  for order in both_orders(tables) {
-    expect not model.can_stay_below(ceilings, tables.size, model.peak_of(ceilings, order))
+    tables = tables_in(with_limits(edit rng, text, 1 + rng.below(12)))
+    expect_lowest_peak(wide_and_narrow_orders(tables), program_ceilings(tables))
   }
 }
 
@@ -213,17 +208,4 @@ test "forty small lookups don't make the search try their cross products" {
     """
   for key in keys { text.add("table by_{key} 5 rows ({key}) key ({key})\n") }
   expect recommended(tables_in(text)).size == 43
-}
-
-fn expect_lowest_peak(tables: [Table]) {
-  // The ceilings come from the model, so one that the search gets too high can't excuse an order.
-  ceilings = model.step_values(tables)
-  for joined, value in ceilings {
-    expect model.compare(model.value_of(ceiling_after(tables, joined).value), value) == 0
-  }
-
-  for order in both_orders(tables) {
-    expect order.sorted() == List.filled_by(tables.size, id => TableId(id))
-    expect not model.can_stay_below(ceilings, tables.size, model.peak_of(ceilings, order))
-  }
 }

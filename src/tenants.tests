@@ -1,7 +1,7 @@
 import random { Rng }
 import ./analysis
 import ./description
-import ./model
+import ./peaks { expect_lowest_peak, model_ceilings, program_ceilings }
 import ./samples { any_description, tables_in, warehouse_description, with_limits }
 
 fn recommended(text: Str) -> List<Text> {
@@ -101,27 +101,24 @@ fn tenant_description(edit rng: Rng, table_count: Int) -> Text {
   lines.join("\n")
 }
 
-fn expect_lowest_peak(text: Str, ceilings: model.StepValues) {
+// The recommended order, and the one that a join too large for the model would get.
+fn small_and_large_orders(text: Str) -> List<List<TableId>> {
   found = analysis.analyze(description.parse(text))
-
-  // The second is how a join that's too large for the model would get its order.
-  for order in [found.recommended.order, recommend(found.join.tables, found.whole.value)] {
-    expect not model.can_stay_below(ceilings, order.size, model.peak_of(ceilings, order))
-  }
+  [found.recommended.order, recommend(found.join.tables, found.whole.value)]
 }
 
 test "no order has a lower largest ceiling" (seed: u32) {
   var rng = random.new(seed)
   text = tenant_description(edit rng, 3 + Int(seed % 4))
-  expect_lowest_peak(text, model.step_values(tables_in(text)))
+  expect_lowest_peak(small_and_large_orders(text), model_ceilings(tables_in(text)))
 }
 
-// The model's ceilings are too slow for this many, so only the search for an order is on trial.
 test "nor in many more joins, of up to eight tables" {
   set_time_limit(120s)
   var rng = random.new(1)
   for round in 0..600 {
-    expect_best_order(tenant_description(edit rng, 3 + round % 6))
+    text = tenant_description(edit rng, 3 + round % 6)
+    expect_lowest_peak(small_and_large_orders(text), program_ceilings(tables_in(text)))
   }
 }
 
@@ -138,12 +135,12 @@ test "nor with limits, which may have the tenant, lack it, or have nothing else"
       text.add("{line}{limit}\n")
     }
 
-    expect_best_order(text)
+    expect_lowest_peak(small_and_large_orders(text), program_ceilings(tables_in(text)))
   }
 }
 
 test "a limit per tenant may make the larger of two dimensions the one to start with" {
-  expect_best_order("""
+  text = """
     table sales 1,000,000 rows (tenant, a, b, c) distinct
     table tenants 2 rows (tenant) key (tenant)
     table small_a 100 rows (tenant, a) distinct
@@ -152,16 +149,6 @@ test "a limit per tenant may make the larger of two dimensions the one to start 
     table large_a 900 rows (tenant, a) distinct at most 2 rows per (tenant)
     table large_b 900 rows (tenant, b) distinct at most 2 rows per (tenant)
     table large_c 900 rows (tenant, c) distinct at most 2 rows per (tenant)
-    """)
-}
-
-fn expect_best_order(text: Str) {
-  tables = tables_in(text)
-  var ceilings = Map<List<TableId>, model.Value>()
-  for bits in 1..1 << tables.size {
-    joined = orders.as_listed(tables).filter(id => ((bits >> id) & 1) == 1)
-    ceilings[joined] = model.value_of(orders.ceiling_after(tables, joined).value)
-  }
-
-  expect_lowest_peak(text, ceilings)
+    """
+  expect_lowest_peak(small_and_large_orders(text), program_ceilings(tables_in(text)))
 }
