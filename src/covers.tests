@@ -71,7 +71,7 @@ test "no weights give a lower ceiling" (seed: u32) {
 }
 
 // Ordinary samples seldom leave the search more than one choice.
-test "nor when a large table has many keys to choose from" (seed: u32) {
+test "no weights are lower when a large table has many keys to choose from" (seed: u32) {
   var rng = random.new(seed)
   columns: List<Text> = ["a", "b", "c", "d", "e", "f"]
   var hub = "table hub 1,000,000 rows ({columns.join(", ")})"
@@ -80,12 +80,12 @@ test "nor when a large table has many keys to choose from" (seed: u32) {
   expect_lowest(tables_in("{hub} {others.join(" ")}"))
 }
 
-test "nor on five to eight tables" (seed: u32) {
+test "no weights are lower on five to eight tables" (seed: u32) {
   var rng = random.new(seed)
   expect_lowest_corner(tables_in(any_description(edit rng, 5 + Int(seed % 4))))
 }
 
-test "nor when two large tables both have keys to choose from" (seed: u32) {
+test "no weights are lower when two large tables both have keys to choose from" (seed: u32) {
   var rng = random.new(seed)
   columns: List<Text> = ["a", "b", "c", "d", "e", "f", "g"]
   var text = tangled_description(edit rng, 3 + Int(seed % 3))
@@ -103,7 +103,7 @@ test "nor when two large tables both have keys to choose from" (seed: u32) {
 }
 
 // Such weights need five tables or more, and are too rare to leave to a few generated seeds.
-test "nor when the best weights are in quarters, fifths or finer" {
+test "no weights are lower when the best are in quarters, fifths or finer" {
   var rng = random.new(1), checked = 0
   for _ in 0..2_000 {
     tables = tables_in(tangled_description(edit rng, 7))
@@ -143,7 +143,7 @@ test "cuts never hide the lowest ceiling" {
   }
 }
 
-test "nor where limits compete with fractional weights" {
+test "cuts never hide the lowest ceiling where limits compete with fractional weights" {
   set_time_limit(120s)
   var rng = random.new(1), lowered_fractions = 0
   for _ in 0..3_000 {

@@ -47,7 +47,7 @@ test "a key is completed by the smallest table for each of its columns" {
   expect_lowest_peak(wide_and_narrow_orders(tables), model_ceilings(tables))
 }
 
-test "or by tables that each bring two of them" {
+test "a key is completed by tables that each bring two of its columns" {
   tables = tables_in("""
     table facts 1,000,000 rows (a, b, c, d, e, f) distinct
     table r 2 rows (a, b) key (a)
@@ -57,7 +57,7 @@ test "or by tables that each bring two of them" {
   expect_lowest_peak(wide_and_narrow_orders(tables), model_ceilings(tables))
 }
 
-test "or by small tables that only lead to its columns, through a dimension's other key" {
+test "a key is completed by small tables that lead to its columns through a dimension's other key" {
   var text = "table facts 1,000,000 rows (a_code, b_code, c_code) distinct\n"
   for id in ["a", "b", "c"] {
     text.add("table many_{id} 50 rows ({id}, {id}_code) key ({id}) key ({id}_code)\n")
@@ -88,7 +88,7 @@ test "no order has a lower largest ceiling" (seed: u32) {
   expect_lowest_peak(wide_and_narrow_orders(tables), model_ceilings(tables))
 }
 
-test "nor when tables hang off a triangle" (seed: u32) {
+test "no order is lower when tables hang off a triangle" (seed: u32) {
   var rng = random.new(seed)
   triangle = """
     table r 30 rows (a, x, y) key (x, y)
@@ -100,19 +100,19 @@ test "nor when tables hang off a triangle" (seed: u32) {
   expect_lowest_peak(wide_and_narrow_orders(tables), model_ceilings(tables))
 }
 
-test "nor when the orders are close, and the weights are fractions" (seed: u32) {
+test "no order is lower when the orders are close, and the weights are fractions" (seed: u32) {
   var rng = random.new(seed)
   tables = tables_in(tangled_description(edit rng, 5 + Int(seed % 3)))
   expect_lowest_peak(wide_and_narrow_orders(tables), model_ceilings(tables))
 }
 
-test "nor in a warehouse" (seed: u32) {
+test "no order is lower in a warehouse" (seed: u32) {
   var rng = random.new(seed)
   tables = tables_in(warehouse_description(edit rng, 5 + Int(seed % 3)))
   expect_lowest_peak(wide_and_narrow_orders(tables), model_ceilings(tables))
 }
 
-test "nor in a warehouse where only the right cross products reach the lowest peak" {
+test "no order is lower in a warehouse where only the right cross products reach the lowest peak" {
   set_time_limit(120s)
   var rng = random.new(1)
   for _ in 0..150 {
@@ -121,7 +121,7 @@ test "nor in a warehouse where only the right cross products reach the lowest pe
   }
 }
 
-test "nor where the dimensions have several keys, with or without limits" {
+test "no order is lower where the dimensions have several keys, with or without limits" {
   set_time_limit(120s)
   var rng = random.new(1)
   for round in 0..400 {
@@ -131,7 +131,7 @@ test "nor where the dimensions have several keys, with or without limits" {
   }
 }
 
-test "nor where the tables share lookups" {
+test "no order is lower where the tables share lookups" {
   set_time_limit(120s)
   var rng = random.new(1)
   for round in 0..300 {
@@ -152,7 +152,7 @@ test "the keys that the search leaves out change no ceiling" (seed: u32) {
 }
 
 // This is how tenants.stet searches: such a limit has no columns, and there are two tenants.
-test "nor in a narrow search with limits per tenant" {
+test "no order is lower than the narrow search's, with limits per tenant" {
   set_time_limit(120s)
   var rng = random.new(1)
   for _ in 0..150 {
@@ -175,14 +175,14 @@ test "nor in a narrow search with limits per tenant" {
   }
 }
 
-test "nor with limits" (seed: u32) {
+test "no order is lower with limits" (seed: u32) {
   var rng = random.new(seed)
   text = random_description(edit rng, 3 + Int(seed % 3))
   tables = tables_in(with_limits(edit rng, text, 3))
   expect_lowest_peak(wide_and_narrow_orders(tables), model_ceilings(tables))
 }
 
-test "nor with limits on eight tables, of any shape" {
+test "no order is lower with limits on eight tables, of any shape" {
   set_time_limit(120s)
   shape = each(0..3)
   var rng = random.new(1)

@@ -199,7 +199,7 @@ test "the samples reach every kind of reason" {
   }
 }
 
-test "every printed reason holds up with limits too" (seed: u32) {
+test "every printed reason holds up with limits" (seed: u32) {
   var rng = random.new(seed)
   text = samples.any_description(edit rng, 1 + Int(seed % 6))
   _ = checked_reasons(samples.with_limits(edit rng, text, 1 + rng.below(8)))
@@ -397,7 +397,7 @@ test "the flags, the verdicts and the risky first steps are the model's" (seed: 
   _ = checked_orders(text, List.filled_by(rng.below(3), _ => rng.sample(listed, listed.size)))
 }
 
-test "so are those with limits, even one that's above every table's size" (seed: u32) {
+test "the flags and verdicts are the model's with limits, even one above every size" (seed: u32) {
   var rng = random.new(seed)
   text = samples.any_description(edit rng, 1 + Int(seed % 4))
   last = "table last 9 rows (a, b) distinct at most 1,000,000,000 rows per (a)\n"
@@ -405,7 +405,7 @@ test "so are those with limits, even one that's above every table's size" (seed:
 }
 
 // Such orders need fractional weights and tiny tables, so ordinary samples seldom have one.
-test "so are the verdicts on orders that are within a row of the best" {
+test "the verdicts on orders that are within a row of the best are the model's" {
   var rng = random.new(1), close_calls = 0
   listed: List<Text> = ["r", "s", "t", "u", "v"]
   for _ in 0..150 {

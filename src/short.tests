@@ -6,7 +6,7 @@ fn number(digits: Str) -> Nat {
 
 fn shortened(digits: Str) -> Text { form_of(number(digits)) else "in full" }
 
-test "the ticket's examples" {
+test "a ceiling of a million or more gets three digits, and a unit or a power of ten" {
   expect shortened("999,999") == "in full"
   expect shortened("20,000,000") == "20 million"
   expect shortened("94,868,329") == "94.9 million"

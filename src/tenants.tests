@@ -23,7 +23,7 @@ test "a small join leaves out a column that's in every table and every key" {
   expect should_leave_out_shared_columns(join.described) == expected
 }
 
-test "and settles ties with one that some keys lack" {
+test "a small join settles ties with a shared column that some keys lack" {
   expect recommended("""
     table events 9,000 rows (event, user) key (event)
     table users 50 rows (user) key (user)
@@ -107,13 +107,13 @@ fn small_and_large_orders(text: Str) -> List<List<TableId>> {
   [found.recommended.order, recommend(found.join.tables, found.whole.value)]
 }
 
-test "no order has a lower largest ceiling" (seed: u32) {
+test "no order has a lower largest ceiling in a join with tenants" (seed: u32) {
   var rng = random.new(seed)
   text = tenant_description(edit rng, 3 + Int(seed % 4))
   expect_lowest_peak(small_and_large_orders(text), model_ceilings(tables_in(text)))
 }
 
-test "nor in many more joins, of up to eight tables" {
+test "no order is lower in many joins with tenants, of up to eight tables" {
   set_time_limit(120s)
   var rng = random.new(1)
   for round in 0..600 {
@@ -122,7 +122,7 @@ test "nor in many more joins, of up to eight tables" {
   }
 }
 
-test "nor with limits, which may have the tenant, lack it, or have nothing else" {
+test "no order is lower with limits, which may have the tenant, lack it, or have nothing else" {
   set_time_limit(120s)
   per_tenant_chance = each(0.0, 0.4, 0.9)
   var rng = random.new(1)
