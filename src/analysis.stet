@@ -7,6 +7,7 @@ import ./join { Join, Table, TableId, is_order }
 import ./orders
 import ./root { is_at_most }
 import ./tenants
+import ./subjoin
 
 pub data Step {
   joined: List<TableId>,  // the order so far, ending with the table that this step adds
@@ -35,7 +36,7 @@ pub spec fn is_plan(plan: Plan, tables: [Table]) -> Bool {
   is_order(plan.order, tables.size)
     and plan.steps.size == max(plan.order.size - 1, 0)
     and every at, step in plan.steps {
-      step.joined == plan.order[..at + 2] and orders.is_about(step.ceiling, tables, step.joined)
+      step.joined == plan.order[..at + 2] and subjoin.is_about(step.ceiling, tables, step.joined)
     }
 }
 
@@ -43,7 +44,7 @@ pub spec fn is_plan(plan: Plan, tables: [Table]) -> Bool {
 pub spec fn is_risky_opening(step: Step, tables: [Table], whole: Ceiling) -> Bool {
   step.joined.size == 2
     and is_opening(tables, step.joined[0], step.joined[1])
-    and orders.is_about(step.ceiling, tables, step.joined)
+    and subjoin.is_about(step.ceiling, tables, step.joined)
     and balloons(step.ceiling, whole)
 }
 
@@ -67,7 +68,7 @@ pub spec fn is_listed_if_risky(
   second: TableId,
 ) -> Bool {
   if is_opening(tables, first, second)
-      and orders.ceiling_after(tables, [first, second]) returns bound
+      and subjoin.ceiling_after(tables, [first, second]) returns bound
       and balloons(bound, whole) {
     any step in steps { step.joined == [first, second] }
   } else {
@@ -103,7 +104,7 @@ pub fn analyze(described: Description) -> Analysis {
 
   recommended = plan_for(tables, best)
   asked = described.orders.map(order => plan_for(tables, order))
-  listed = orders.as_listed(tables)
+  listed = join.as_listed(tables)
   Analysis {
     join: described.join,
     whole,
@@ -148,7 +149,7 @@ fn risky_openings(tables: [Table], whole: Ceiling) -> List<Step> {
       invariant misses_no_risk(risky, tables, whole, first)
       invariant every other in 0..second { is_listed_if_risky(risky, tables, whole, first, other) }
 
-      if orders.is_cross_product(tables, [first], second) { continue }
+      if subjoin.is_cross_product(tables, [first], second) { continue }
       step = step_for(tables, [first, second])
       if could_balloon(step.ceiling, whole) { risky.push(step) }
     }
@@ -169,10 +170,10 @@ fn plan_for(tables: [Table], order: [TableId]) -> Plan {
 
 fn step_for(tables: [Table], joined: [TableId]) -> Step {
   claim if succeeds {
-    result.joined == joined and orders.is_about(result.ceiling, tables, joined)
+    result.joined == joined and subjoin.is_about(result.ceiling, tables, joined)
   }
 
-  Step { joined: copy joined, ceiling: orders.ceiling_after(tables, joined) }
+  Step { joined: copy joined, ceiling: subjoin.ceiling_after(tables, joined) }
 }
 
 // The first step with the largest ceiling.

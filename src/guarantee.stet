@@ -7,10 +7,10 @@ import ./analysis { Analysis, Step }
 import ./ceiling { Ceiling, Cover, Lookup, Weight, is_chain, is_cover, is_known, sizes }
 import ./ceiling { weight_on, weighted_product }
 import ./join { ColumnId, Limit, Table, TableId, adds_row_numbers, is_selection, row_number_of }
-import ./orders
 import ./places { Place }
 import ./proofs/inequalities
 import ./root
+import ./subjoin
 
 // A row has a value at the position of each of its table's columns. Its other items don't matter.
 pub spec data Row { values: List<Int> }

@@ -142,6 +142,13 @@ pub fn Join.add_table(edit self, added: Table) {
   @tables.push(numbered)
 }
 
+// The order of the description.
+pub fn as_listed(tables: [Table]) -> List<TableId> {
+  claim is_order(result, tables.size) and every at, id in result { id == at }
+
+  List.filled_by(tables.size, id => TableId(id))
+}
+
 // One more than the highest column that any of the tables has.
 pub fn column_count(tables: [Table]) -> Size {
   var count: Size = 0

@@ -1,32 +1,7 @@
 // Join orders. An order starts with two tables, and each later step joins one more to the result.
-import ./ceiling { Ceiling }
-import ./covers
 import ./join { ColumnId, Table, TableId, is_order, is_selection }
 import ./root { Root }
-
-// The ceiling on the join of some of the tables, which doesn't depend on their order.
-pub fn ceiling_after(tables: [Table], joined: [TableId]) -> Ceiling {
-  claim if succeeds { is_about(result, tables, joined) }
-
-  covers.lowest_ceiling(joined.sorted().map(id => tables[id]))
-}
-
-pub fn value_after(tables: [Table], joined: [TableId]) -> Root {
-  covers.lowest_value(joined.sorted().map(id => tables[id]))
-}
-
-// The ceiling is for the joined tables, in the order of the description.
-pub spec fn is_about(bound: Ceiling, tables: [Table], joined: [TableId]) -> Bool {
-  bound.tables.size == joined.size
-    and every at, id in joined.sorted() { tables.get(id) == bound.tables[at] }
-}
-
-// The order of the description.
-pub fn as_listed(tables: [Table]) -> List<TableId> {
-  claim is_order(result, tables.size) and every at, id in result { id == at }
-
-  List.filled_by(tables.size, id => TableId(id))
-}
+import ./subjoin
 
 // The start of an order.
 type Prefix {
@@ -41,7 +16,7 @@ type Prefix {
 pub fn recommend(tables: [Table], known_peak: Root) -> List<TableId> {
   claim if succeeds { is_order(result, tables.size) }
 
-  recommend_by(tables, known_peak, joined => value_after(tables, joined))
+  recommend_by(tables, known_peak, joined => subjoin.value_after(tables, joined))
 }
 
 // The same, where `value_of` gives the ceiling on some of the tables.
@@ -52,10 +27,10 @@ pub fn recommend_by<E>(
 ) -> List<TableId> {
   claim if succeeds { is_order(result, tables.size) }
 
-  all_ids = as_listed(tables)
+  all_ids = join.as_listed(tables)
   if tables.size <= 2 { return all_ids }
 
-  least_peak = higher(known_peak, unavoidable_peak(all_ids, value_of))
+  least_peak = root.higher(known_peak, unavoidable_peak(all_ids, value_of))
   var values = Map<List<TableId>, Root>()
   wide = search(tables, :wide, least_peak, joined => {
     values.get_or_insert(joined.sorted(), value_of(joined))
@@ -85,7 +60,7 @@ fn search<E>(
   claim if succeeds and result is some(order) { is_order(order, given.size) }
 
   tables = given.map(each => Table { ..each, keys: useful_keys(given, each) })
-  all_ids = as_listed(tables)
+  all_ids = join.as_listed(tables)
   core = Core(tables, all_ids)
   var frontier = Heap<Prefix>(), seen = Set<List<TableId>>()
   for first in worth_joining(tables, all_ids, core, breadth, []) {
@@ -154,9 +129,9 @@ fn extended<E>(
   value = value_of(longer)
   Prefix {
     order: longer,
-    peak: higher(peak, value),
+    peak: root.higher(peak, value),
     last_ceiling: value,
-    ends_in_cross_product: is_cross_product(tables, order, next),
+    ends_in_cross_product: subjoin.is_cross_product(tables, order, next),
   }
 }
 
@@ -175,7 +150,7 @@ fn worth_joining(
 
   // A table whose key is among the columns so far raises no ceiling, now or at any later step.
   lookups = remaining.filter(id => {
-    tables[id].keys.any(key => key.all(column => has_column(tables, order, column)))
+    tables[id].keys.any(key => key.all(column => subjoin.has_column(tables, order, column)))
   })
 
   if lookups.min_by(id => tables[id].rows) is some(smallest) { return [smallest] }
@@ -194,14 +169,14 @@ fn worth_joining(
   // just taken one for the sake of a key.
   is_committed = waiting.any(each => was_crossed(tables, order, each.id))
   remaining.filter(id => {
-    needed.has(id) or not (is_committed or is_cross_product(tables, order, id))
+    needed.has(id) or not (is_committed or subjoin.is_cross_product(tables, order, id))
   })
 }
 
 // Whether the step that brought in the table was a cross product. The first step brings in two.
 fn was_crossed(tables: [Table], order: [TableId], id: TableId) -> Bool {
   at = max(order.find(id) else panic("the table is in the order"), 1)
-  is_cross_product(tables, order[..at], order[at])
+  subjoin.is_cross_product(tables, order[..at], order[at])
 }
 
 // A table can only lower a ceiling if it's empty, or has a column in another table's key or limit.
@@ -273,7 +248,7 @@ fn is_dimension(tables: [Table], among: [TableId], id: TableId) -> Bool {
 
 fn Dimension.new(tables: [Table], dimensions: [TableId], id: TableId) -> Dimension {
   var twins: List<TableId> = [id], rest = dimensions.filter(other => other != id)
-  while rest.find_where(other => not is_cross_product(tables, twins, other)) is some(at) {
+  while rest.find_where(other => not subjoin.is_cross_product(tables, twins, other)) is some(at) {
     twins.push(rest.remove(at))
   }
 
@@ -316,7 +291,7 @@ fn Core.next_dimension(
   key: [ColumnId],
 ) -> TableId? {
   if not waiting.all(each => each.meets(key)) { return none }
-  missing = key.filter(column => not has_column(tables, order, column))
+  missing = key.filter(column => not subjoin.has_column(tables, order, column))
   if not missing.all(column => @dimensions.any(each => each.columns.has(column))) { return none }
   @dimensions.first_where(each => each.meets(missing))?.id
 }
@@ -339,17 +314,4 @@ fn is_more_promising(a: Prefix, b: Prefix) -> Bool {
   if a.ends_in_cross_product != b.ends_in_cross_product { return b.ends_in_cross_product }
   by_ceiling = a.last_ceiling.compare(b.last_ceiling)
   if by_ceiling != 0 { by_ceiling < 0 } else { a.order < b.order }
-}
-
-// Whether `next` shares no column with the tables that are joined already.
-pub fn is_cross_product(tables: [Table], joined: [TableId], next: TableId) -> Bool {
-  not tables[next].columns.any(column => has_column(tables, joined, column))
-}
-
-fn has_column(tables: [Table], joined: [TableId], column: ColumnId) -> Bool {
-  joined.any(id => tables[id].columns.has(column))
-}
-
-pub fn higher(a: Root, b: Root) -> Root {
-  if a.compare(b) >= 0 { a } else { b }
 }

@@ -1,10 +1,12 @@
 import random
+import ./covers
 import ./join { Limit }
 import ./model
 import ./peaks { ceilings_by, expect_lowest_peak, model_ceilings, program_ceilings }
 import ./samples { random_description, tables_in, tangled_description, warehouse_description }
 import ./samples { any_description, keyed_warehouse_description, schema_description }
 import ./samples { with_limits, with_shared_lookups }
+import ./subjoin { value_after }
 
 fn recommended(tables: [Table]) -> List<TableId> {
   recommend(tables, covers.lowest_ceiling(tables).value)

@@ -2,8 +2,8 @@
 // its largest ceiling.
 import ./join { Table, TableId }
 import ./model { StepValues }
-import ./orders
 import ./root { Root }
+import ./subjoin
 
 // The ceiling on every set of a join's tables, which is what an order is judged by.
 pub type Ceilings { table_count: Size, values: StepValues }
@@ -21,7 +21,7 @@ pub fn model_ceilings(tables: [Table]) -> Ceilings {
 
 // These are for joins where the model is too slow. They put only the search for an order on trial.
 pub fn program_ceilings(tables: [Table]) -> Ceilings {
-  ceilings_by(tables.size, joined => orders.ceiling_after(tables, joined).value)
+  ceilings_by(tables.size, joined => subjoin.ceiling_after(tables, joined).value)
 }
 
 pub fn ceilings_by<E>(table_count: Size, value_of: fn([TableId]) -> Root fails E) -> Ceilings {

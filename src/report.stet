@@ -4,11 +4,11 @@ import unicode
 import ./analysis { Analysis, Plan, Step }
 import ./ceiling { Ceiling }
 import ./join { ColumnId, Join, Limit, Table, TableId }
-import ./orders
 import ./places { Place }
 import ./reasons
 import ./root { Root }
 import ./short
+import ./subjoin { is_cross_product }
 
 // How big ceilings are written. Sizes and limits are always in full.
 pub type Notation = full | short
@@ -139,7 +139,7 @@ fn step_name(join: Join, step: Step) -> Text {
   before = step.joined[..step.joined.size - 1]
   added = step.joined[before.size]
   start = if before.size == 1 { "{join.tables[before[0]].name} " } else { "" }
-  remark = if orders.is_cross_product(join.tables, before, added) { " (cross product)" } else { "" }
+  remark = if is_cross_product(join.tables, before, added) { " (cross product)" } else { "" }
   "{start}+ {join.tables[added].name}{remark}"
 }
 
@@ -155,7 +155,7 @@ fn limit_name(join: Join, owner: Table, limit: Limit) -> Text {
 
 // The factors whose weights aren't 0, with each table's limits after it.
 fn weighted_factors(bound: Ceiling) -> List<TableId> {
-  orders.as_listed(bound.factors)
+  join.as_listed(bound.factors)
     .filter(id => bound.cover.weights[id].numerator > 0)
     .sorted_by(id => place_for(bound, id)?.owner else id)
 }

@@ -56,6 +56,10 @@ pub fn Root.compare(self, other: Root) -> Int {
   raise(@radicand, other.degree).compare(raise(other.radicand, @degree))
 }
 
+pub fn higher(a: Root, b: Root) -> Root {
+  if a.compare(b) >= 0 { a } else { b }
+}
+
 // Whether one root is at most another, exactly.
 pub spec fn is_at_most(low: Root, high: Root) -> Bool {
   low.radicand.value().power(high.degree) <= high.radicand.value().power(low.degree)

@@ -8,6 +8,7 @@ import ./covers
 import ./join { ColumnId, Limit, Table, TableId, is_order, is_selection }
 import ./orders
 import ./root { Root }
+import ./subjoin
 
 // Leaving them out never raises the largest ceiling, whatever the keys are. But a column that some
 // keys lack may be what the join is about, such as `user_id`, so a small join settles ties with it.
@@ -31,7 +32,7 @@ type Split {
 fn Split.new(tables: [Table]) -> Split {
   claim is_partition(result.others, result.lookups, tables.size)
 
-  var free = shared_columns(tables), others = orders.as_listed(tables), lookups = List<TableId>()
+  var free = shared_columns(tables), others = join.as_listed(tables), lookups = List<TableId>()
   while others.find_where(id => has_key_among(tables[id], free)) is some(at) {
     invariant is_partition(others, lookups, tables.size)
 
@@ -62,7 +63,7 @@ pub fn recommend(tables: [Table], whole: Root) -> List<TableId> {
 
   // With an empty table first, every ceiling is 0.
   if tables.any(each => each.rows == 0) {
-    return orders.as_listed(tables).sorted_by(id => tables[id].rows)
+    return join.as_listed(tables).sorted_by(id => tables[id].rows)
   }
 
   smaller = others.map(id => without(tables[id], free))
@@ -101,7 +102,7 @@ fn recommend_with_limits_per_tenant(
 
   var peak = whole
   for count in 2..rest.size {
-    peak = orders.higher(peak, value_with(given, tables, rest[..count]))
+    peak = root.higher(peak, value_with(given, tables, rest[..count]))
   }
 
   var order = with_lookups(tables, rest, lookups)
@@ -123,7 +124,7 @@ fn value_with(given: [Table], tables: [Table], joined: [TableId]) -> Root {
 // The position of the first table whose step has a ceiling above `peak`.
 fn first_step_above(tables: [Table], order: [TableId], peak: Root) -> Size? {
   for at in 1..order.size {
-    if orders.value_after(tables, order[..at + 1]).compare(peak) > 0 { return at }
+    if subjoin.value_after(tables, order[..at + 1]).compare(peak) > 0 { return at }
   }
 
   none

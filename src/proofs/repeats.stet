@@ -171,7 +171,7 @@ proof fn selection_keeps_row_numbers(described: [Table], tables: [Table], ids: [
 proof fn reported_step_is_about_its_tables(step: Step, found: Analysis) {
   require is_reported(step, found)
   claim is_selection(step.joined.sorted(), found.join.tables.size)
-  claim orders.is_about(step.ceiling, found.join.tables, step.joined)
+  claim subjoin.is_about(step.ceiling, found.join.tables, step.joined)
 
   prove is_selection(step.joined, found.join.tables.size)
 }
