@@ -11,6 +11,9 @@ pub type TableId = Size
 
 // No more than this many of a table's rows, counting repeats, agree on all the columns. A limit of
 // 1 is kept as a key.
+//
+// A described limit always has a column. But tenants.stet takes the tenant out of every table for
+// the search for an order, and a limit on the tenant alone is then left with none.
 pub data Limit { rows: RowCount, columns: List<ColumnId> } where rows >= 2
 
 pub data Table {
@@ -20,6 +23,14 @@ pub data Table {
   keys: List<List<ColumnId>>,  // No two rows agree on all the columns of a key.
   limits: List<Limit> = [],
 }
+
+// Whether the known columns include one of the table's keys, and so pick out at most one row.
+pub fn Table.has_key_among(self, is_known: fn(ColumnId) -> Bool) -> Bool {
+  @keys.any(key => key.all(column => is_known(column)))
+}
+
+// This is only ever true once the tenant has been taken out.
+pub fn Table.has_limit_per_tenant(self) -> Bool { @limits.any(limit => limit.columns.is_empty()) }
 
 // A table that's described with no key may repeat a row. It gets a column of its own that numbers
 // its rows, as its key, so that the rest of the program never has to think about repeats.

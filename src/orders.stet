@@ -150,7 +150,7 @@ fn worth_joining(
 
   // A table whose key is among the columns so far raises no ceiling, now or at any later step.
   lookups = remaining.filter(id => {
-    tables[id].keys.any(key => key.all(column => subjoin.has_column(tables, order, column)))
+    tables[id].has_key_among(column => subjoin.has_column(tables, order, column))
   })
 
   if lookups.min_by(id => tables[id].rows) is some(smallest) { return [smallest] }
@@ -233,17 +233,21 @@ fn has_any(each: Table, columns: [ColumnId]) -> Bool {
 }
 
 fn can_look_up(each: Table, target: Table) -> Bool {
-  target.keys.any(key => key.all(column => each.columns.has(column)))
+  target.has_key_among(column => each.columns.has(column))
 }
 
 fn is_dimension(tables: [Table], among: [TableId], id: TableId) -> Bool {
   each = tables[id]
   neighbors = among.filter(other => other != id and has_any(tables[other], each.columns))
-  if each.rows == 0 or not neighbors.all(other => can_look_up(tables[other], each)) { return false }
+  each.rows > 0
+    and neighbors.all(other => can_look_up(tables[other], each))
+    and not may_beat_a_smaller_twin(tables, neighbors, each)
+}
 
-  // A limit per tenant has no columns here. It may make the larger of two dimensions the better.
-  has_twin = neighbors.any(other => can_look_up(each, tables[other]))
-  not (has_twin and each.limits.any(limit => limit.columns.is_empty()))
+// Of two twins, only the smaller is tried. That's safe because a dimension multiplies a ceiling by
+// its size, but one with a limit per tenant may multiply it by less.
+fn may_beat_a_smaller_twin(tables: [Table], neighbors: [TableId], each: Table) -> Bool {
+  each.has_limit_per_tenant() and neighbors.any(other => can_look_up(each, tables[other]))
 }
 
 fn Dimension.new(tables: [Table], dimensions: [TableId], id: TableId) -> Dimension {

@@ -33,7 +33,7 @@ fn Split.new(tables: [Table]) -> Split {
   claim is_partition(result.others, result.lookups, tables.size)
 
   var free = shared_columns(tables), others = join.as_listed(tables), lookups = List<TableId>()
-  while others.find_where(id => has_key_among(tables[id], free)) is some(at) {
+  while others.find_where(id => tables[id].has_key_among(column => free.has(column))) is some(at) {
     invariant is_partition(others, lookups, tables.size)
 
     id = others.remove(at)
@@ -67,7 +67,7 @@ pub fn recommend(tables: [Table], whole: Root) -> List<TableId> {
   }
 
   smaller = others.map(id => without(tables[id], free))
-  if smaller.any(each => each.limits.any(limit => limit.columns.is_empty())) {
+  if smaller.any(each => each.has_limit_per_tenant()) {
     return recommend_with_limits_per_tenant(tables, smaller, others, lookups, whole)
   }
 
@@ -149,10 +149,6 @@ fn shared_columns(tables: [Table]) -> Set<ColumnId> {
   var shared = Set.of(tables[0].columns)
   for each in tables[1..] { shared = shared.intersection(Set.of(each.columns)) }
   shared
-}
-
-fn has_key_among(each: Table, columns: Set<ColumnId>) -> Bool {
-  each.keys.any(key => key.all(column => columns.has(column)))
 }
 
 fn without(each: Table, free: Set<ColumnId>) -> Table {
