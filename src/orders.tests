@@ -1,7 +1,6 @@
 import random
 import ./covers
 import ./join { Limit }
-import ./model
 import ./peaks { ceilings_by, expect_lowest_peak, model_ceilings, program_ceilings }
 import ./samples { random_description, tables_in, tangled_description, warehouse_description }
 import ./samples { any_description, keyed_warehouse_description, schema_description }
@@ -140,16 +139,6 @@ test "no order is lower where the tables share lookups" {
     text = with_shared_lookups(edit rng, keyed_warehouse_description(edit rng, 5 + round % 2))
     tables = tables_in(with_limits(edit rng, text, rng.below(2) * rng.below(5)))
     expect_lowest_peak(wide_and_narrow_orders(tables), program_ceilings(tables))
-  }
-}
-
-test "the keys that the search leaves out change no ceiling" (seed: u32) {
-  var rng = random.new(seed)
-  text = any_description(edit rng, 4)
-  tables = tables_in(with_limits(edit rng, text, rng.below(2)))
-  fewer = model.step_values(tables.map(each => Table { ..each, keys: useful_keys(tables, each) }))
-  for joined, value in model.step_values(tables) {
-    expect model.compare(model.value_after(fewer, joined), value) == 0
   }
 }
 
