@@ -4,9 +4,8 @@ import ./ceiling { Ceiling }
 import ./covers
 import ./description { Description }
 import ./join { Join, Table, TableId, is_order }
-import ./orders
 import ./root { is_at_most }
-import ./tenants
+import ./strategy
 import ./subjoin
 
 pub data Step {
@@ -96,13 +95,7 @@ pub fn analyze(described: Description) -> Analysis {
 
   tables = described.join.tables
   whole = covers.lowest_ceiling(tables)
-  best = if tenants.should_leave_out_shared_columns(described.join.described) {
-    tenants.recommend(tables, whole.value)
-  } else {
-    orders.recommend(tables, whole.value)
-  }
-
-  recommended = plan_for(tables, best)
+  recommended = plan_for(tables, strategy.recommend(described.join, whole.value))
   asked = described.orders.map(order => plan_for(tables, order))
   listed = join.as_listed(tables)
   Analysis {

@@ -49,8 +49,9 @@ pub fn recommend_by<E>(
 // wide one tries more, to settle ties better, and hands over to a narrow one if they're too many.
 type Breadth = wide | narrow
 
-// Even a search that tries every set of this many tables takes a fraction of a second.
-pub const small_join_tables = 10
+// How many sets of tables a wide search may meet. That's every set of ten tables, and enough more
+// for any search that seldom has to go back.
+fn max_wide_sets(table_count: Size) -> Int { (1 << 10) + table_count * table_count }
 
 // This is Dijkstra's search over sets of tables, where a path costs as much as its worst step.
 fn search<E>(
@@ -73,14 +74,12 @@ fn search<E>(
     }
   }
 
-  // That's enough for any small join, and for any search that seldom has to go back.
-  max_wide_sets = (1 << small_join_tables) + tables.size * tables.size
   while frontier.pop(is_more_promising) is some(prefix) {
     invariant every each in frontier.items() { is_selection(each.order, tables.size) }
 
     proof join.full_selection_is_order(prefix.order, tables.size)
     if prefix.order.size == tables.size { return prefix.order }
-    if breadth is :wide and seen.size > max_wide_sets { return none }
+    if breadth is :wide and seen.size > max_wide_sets(tables.size) { return none }
     for next in next_choices(core, breadth, prefix.order) {
       // Peaks only rise, so the first way that's found to a set of tables is as good as any.
       if not seen.add(((copy prefix.order) + [next]).sorted()) { continue }

@@ -1,5 +1,6 @@
 // Random joins for the tests. They have few columns, so that tables and keys overlap in every way.
 import random { Rng }
+import ./analysis
 import ./description
 import ./join { Table }
 
@@ -174,4 +175,13 @@ pub fn schema_description(edit rng: Rng, table_count: Int) -> Text {
   text
 }
 
+// Puts the columns in every table, key and limit.
+pub fn with_columns(text: Str, columns: Str) -> Text { text.replace("(", "({columns}, ") }
+
 pub fn tables_in(text: Str) -> List<Table> { description.parse(text).join.tables }
+
+// The tables' names, in the order that the report would recommend.
+pub fn recommended_names(text: Str) -> List<Text> {
+  found = analysis.analyze(description.parse(text))
+  found.recommended.order.map(id => found.join.tables[id].name)
+}
