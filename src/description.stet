@@ -5,7 +5,7 @@
 //     order visits, orders
 import scan { ParseError, Scanner }
 import unicode
-import ./join { ColumnId, IdClash, Join, Limit, RowCount, Table, TableId, are_named, is_order }
+import ./join { ColumnId, Join, Limit, Refusal, RowCount, Table, TableId, are_named, is_order }
 
 pub type Description { pub readonly join: Join, pub readonly orders: List<List<TableId>> }
   claim every order in @orders { is_order(order, @join.tables.size) }
@@ -128,52 +128,43 @@ fn read_table(edit scanner: Scanner, edit join: Join) {
 
   rows = read_size(edit scanner)
   listed = read_column_list(edit scanner)
-  var columns = List<ColumnId>()
-  for column in listed {
-    id = join.add_column(column.text) catch clash {
-      fail scanner.error_at(column.offset, clash_message(join, name, column, clash.earlier))
-    }
-
-    columns.push(id)
+  var added = Table { name: name.text, rows, columns: [], keys: [] }
+  {
+    for column in listed { added.columns.push(join.add_column(column.text)) }
+    read_keys_and_limits(edit scanner, join, edit added)
+  } catch Refusal(refusal) {
+    refused = listed.first_where(each => each.text == refusal.column) else panic("it was listed")
+    fail scanner.error_at(refused.offset, refusal_message(join, name.text, refusal))
   }
 
-  var added = Table { name: name.text, rows, columns, keys: [] }
-  read_keys_and_limits(edit scanner, join, listed, edit added)
   join.add_table(added)
 }
 
-fn clash_message(join: Join, table_name: Name, later: Name, earlier: ColumnId) -> Text {
-  // If no earlier table has the column, it's in the one that's being read.
-  holder = join.tables.first_where(each => each.columns.has(earlier))?.name else table_name.text
-  "{later.text} differs only in case from {join.column_name(earlier)} in {holder}; "
-    + "spell them alike to join them, or rename one"
+// `owner` names the table that's being read.
+fn refusal_message(join: Join, owner: Str, refusal: Refusal) -> Text {
+  match refusal.clash {
+    :case_of(earlier) => {
+      // If no earlier table has the column, it's in the one that's being read.
+      holder = join.tables.first_where(each => each.columns.has(earlier))?.name else owner
+      "{refusal.column} differs only in case from {join.column_name(earlier)} in {holder}; "
+        + "spell them alike to join them, or rename one"
+    }
+    :id_of(earlier) => {
+      "{refusal.column} is a key of both {join.tables[earlier].name} and {owner}; "
+        + "rename one to keep them apart, or both to join them"
+    }
+  }
 }
 
-fn id_clash_error(
-  scanner: Scanner,
-  join: Join,
-  listed: [Name],
-  owner: Table,
-  clash: IdClash,
-) -> ParseError {
-  name = listed[clash.position]
-  message = "{name.text} is a key of both {join.described[clash.earlier].name} and {owner.name}; "
-    + "rename one to keep them apart, or both to join them"
-  scanner.error_at(name.offset, message)
-}
-
-// `listed` is the owner's list of columns, as it was written.
-fn read_keys_and_limits(edit scanner: Scanner, join: Join, listed: [Name], edit owner: Table) {
+fn read_keys_and_limits(edit scanner: Scanner, join: Join, edit owner: Table) {
   proved require are_named(owner.columns, join.columns)
   claim owner.columns == old owner.columns
-  claim if succeeds { join.id_clash(owner) is none }
+  claim if succeeds { join.has_no_id_clash(owner) }
 
   var limited = Set<List<ColumnId>>()
   loop {
     // This is checked after each key, so that a later mistake can't hide it.
-    if join.id_clash(owner) is some(clash) {
-      fail id_clash_error(scanner, join, listed, owner, clash)
-    }
+    join.check_ids(owner)
 
     _ = scanner.skip_to_token()
     start = scanner.offset()

@@ -108,7 +108,7 @@ fn error_for_columns(first: Str, second: Str) -> Text {
   error_in("table r 5 rows ({first})\ntable s 5 rows ({second})")
 }
 
-fn clash_error(line: Int, column: Int, later: Str, earlier: Str, holder: Str) -> Text {
+fn case_error(line: Int, column: Int, later: Str, earlier: Str, holder: Str) -> Text {
   "{line}:{column}: {unicode.nfc(later)} differs only in case from {unicode.nfc(earlier)} in "
     + "{holder}; spell them alike to join them, or rename one"
 }
@@ -120,7 +120,7 @@ test "every letter clashes with its other case, in any script" {
     for other in [unicode.upper_char(c), unicode.lower_char(c)] {
       if other == c or not unicode.is_letter(c) { continue }
       (first, second) = ("x{c}_1", "x{other}_1")
-      expect error_for_columns(first, second) == clash_error(2, 17, second, first, "r")
+      expect error_for_columns(first, second) == case_error(2, 17, second, first, "r")
       pair_count += 1
     }
   }
@@ -139,8 +139,8 @@ test "names clash letter for letter, however their accents are written" {
     ("KAPI_ID", "kapı_id"),
   )
 
-  expect error_for_columns(a, b) == clash_error(2, 17, b, a, "r")
-  expect error_for_columns(b, a) == clash_error(2, 17, a, b, "r")
+  expect error_for_columns(a, b) == case_error(2, 17, b, a, "r")
+  expect error_for_columns(b, a) == case_error(2, 17, a, b, "r")
 }
 
 test "names that differ in anything else don't clash" {
@@ -184,7 +184,7 @@ test "the first slip of case is blamed, wherever it is, and nothing else is" (se
         if not used.add(name) { continue }
         (earlier, holder) = firsts.get_or_insert(word, (name, "t{id}"))
         if name != earlier and expected is none {
-          expected = clash_error(id + 1, line.char_count() + 3, name, earlier, holder)
+          expected = case_error(id + 1, line.char_count() + 3, name, earlier, holder)
         }
 
         line.add(", {name}")
@@ -237,7 +237,7 @@ test "such an id is blamed ahead of a later mistake, and after a slip of case" {
   first = "table r 5 rows (id) distinct\n"
   expect error_in(first + "table s 5 rows (id) key (id){each(" ", "\n")}key (b)")
     .starts_with("2:17: id is a key of both r and s;")
-  expect error_in(first + "table s 5 rows (ID) key (ID)") == clash_error(2, 17, "ID", "id", "r")
+  expect error_in(first + "table s 5 rows (ID) key (ID)") == case_error(2, 17, "ID", "id", "r")
 }
 
 test "a line may end with LF, CR LF or CR" {

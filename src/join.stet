@@ -40,7 +40,7 @@ pub type Join {
   pub readonly described: List<Table> = [],  // as the description has them
   pub readonly tables: List<Table> = [],     // the same, with row numbers where there's no key
   pub readonly columns: List<Column> = [],
-  by_outline: Map<Text, List<ColumnId>> = Map(),  // to find a clash quickly
+  by_outline: Map<Text, List<ColumnId>> = Map(),  // to find a case clash quickly
 }
   claim adds_row_numbers(@described, @tables)
   claim every each in @described { are_named(each.columns, @columns) }
@@ -56,7 +56,9 @@ pub type Join {
 
   // No two columns differ only in case.
   claim every id, column in @columns {
-    if column is :named(name) { not @columns[..id].any(earlier => clashes(earlier, name)) }
+    if column is :named(name) {
+      not @columns[..id].any(earlier => is_case_clash(earlier, name))
+    }
   }
 
   // No column that's called just `id` is, by itself, a key of two tables.
@@ -68,14 +70,12 @@ pub type Join {
     }
   }
 
-// A new column's name differs only in case from an earlier one's.
-pub data CaseClash { earlier: ColumnId }
+// A column that a new table can't have, since it's likely to be a slip.
+pub data Refusal { column: Text, clash: Clash }
 
-// A column that's called just `id` is, by itself, a key of both a new table and an earlier one.
-pub data IdClash {
-  position: Size,  // among the new table's columns
-  earlier: TableId,
-}
+pub type Clash =
+  | case_of(ColumnId)  // Its name differs only in case from this earlier column's.
+  | id_of(TableId)     // It's called just `id`, and by itself keys this earlier table too.
 
 pub fn Join.new() -> Join {
   claim result.described.is_empty()
@@ -101,12 +101,14 @@ pub fn Join.add_column(edit self, name: Str) -> ColumnId {
   }
 
   claim (old @columns).is_prefix_of(@columns) and @described == old @described
-  claim if fails { @columns.any(earlier => clashes(earlier, name)) }
+  claim if fails { @columns.any(earlier => is_case_clash(earlier, name)) }
 
   if @find_column(name) is some(column) { return column }
   edit alike = @by_outline.get_or_insert(names.outline(name), [])
   for earlier in alike {
-    if clashes(@columns[earlier], name) { fail CaseClash { earlier } }
+    if is_case_clash(@columns[earlier], name) {
+      fail Refusal { column: name, clash: :case_of(earlier) }
+    }
   }
 
   alike.push(@columns.size)
@@ -114,32 +116,34 @@ pub fn Join.add_column(edit self, name: Str) -> ColumnId {
   @columns.size - 1
 }
 
-fn clashes(earlier: Column, name: Str) -> Bool {
+fn is_case_clash(earlier: Column, name: Str) -> Bool {
   earlier is :named(text) and names.differ_only_in_case(text, name)
 }
 
 fn is_called_id(column: Column) -> Bool { column is :named("id" | "ID" | "Id" | "iD") }
 
 // A table's own `id` seldom means the same as another's, so joining on it is likely to be a slip.
-pub fn Join.id_clash(self, added: Table) -> IdClash? {
+pub fn Join.check_ids(self, added: Table) {
   proved require are_named(added.columns, @columns)
-  claim (result is none) == every column in added.columns {
-    if is_called_id(@columns[column]) and added.keys.has([column]) {
+  claim succeeds == @has_no_id_clash(added)
+
+  for column in added.columns {
+    if not (is_called_id(@columns[column]) and added.keys.has([column])) { continue }
+    earlier = @described.find_where(each => each.keys.has([column])) else continue
+    fail Refusal { column: @column_name(column), clash: :id_of(earlier) }
+  }
+}
+
+pub spec fn Join.has_no_id_clash(self, added: Table) -> Bool {
+  every column in added.columns {
+    if @columns.get(column) is some(named) and is_called_id(named) and added.keys.has([column]) {
       every earlier in @described { not earlier.keys.has([column]) }
     }
   }
-
-  for position, column in added.columns {
-    if not (is_called_id(@columns[column]) and added.keys.has([column])) { continue }
-    earlier = @described.find_where(each => each.keys.has([column])) else continue
-    return IdClash { position, earlier }
-  }
-
-  none
 }
 
 pub fn Join.add_table(edit self, added: Table) {
-  proved require are_named(added.columns, @columns) and @id_clash(added) is none
+  proved require are_named(added.columns, @columns) and @has_no_id_clash(added)
   claim @described == old @described + [added]
 
   var numbered = added
