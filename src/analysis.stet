@@ -115,10 +115,11 @@ pub fn analyze(described: Description) -> Analysis {
 pub fn could_balloon(step: Ceiling, whole: Ceiling) -> Bool {
   claim result == balloons(step, whole)
 
-  step.value.floor.compare(balloon_limit(whole)) > 0
+  step.value.floor.compare(balloon_threshold(whole)) > 0
 }
 
-pub fn balloon_limit(whole: Ceiling) -> Nat {
+// The most rows that a step can have without ballooning.
+pub fn balloon_threshold(whole: Ceiling) -> Nat {
   claim result.value() >= whole.value.floor.value()
   claim every each in whole.tables { result.value() >= each.rows }
   claim result == whole.value.floor or any each in whole.tables { result.value() == each.rows }

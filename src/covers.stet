@@ -1,7 +1,13 @@
-// Searches for the lowest ceiling on the join of some tables.
+// Finds the lowest ceiling on the join of some tables.
 //
 // A column needs no weight if keys determine it from columns that have. Keys may offer several such
-// choices of columns to cover, so this is a branch-and-bound search over them.
+// choices of columns to cover, and there are two searches over those choices:
+// - `cheapest_by_keys`, in this file, tries them by branch and bound. It ignores limits.
+// - `cheapest_by_cuts`, in cuts.stet, is for a join with limits, where they're too many for that.
+//
+// `lowest_value` runs the second if any limit could help, and otherwise the first. `lowest_ceiling`
+// always runs the first, and keeps the second's answer only if it's lower. The two are tested
+// against each other, so don't merge them.
 part cuts
 
 import big { Nat }

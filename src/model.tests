@@ -114,18 +114,18 @@ pub fn peak_of(values: StepValues, order: [TableId]) -> Value {
   peak
 }
 
-// Whether any order that begins with `start` keeps all its ceilings below the limit.
+// Whether any order that begins with `start` keeps all its ceilings below `peak`.
 pub fn can_stay_below(
   values: StepValues,
   table_count: Size,
-  limit: Value,
+  peak: Value,
   start: [TableId] = [],
 ) -> Bool {
-  if start.size >= 2 and compare(value_after(values, start), limit) >= 0 { return false }
+  if start.size >= 2 and compare(value_after(values, start), peak) >= 0 { return false }
   if start.size == table_count { return true }
   for next in 0..table_count {
     if start.has(next) { continue }
-    if can_stay_below(values, table_count, limit, start + [next]) { return true }
+    if can_stay_below(values, table_count, peak, start + [next]) { return true }
   }
 
   false

@@ -108,8 +108,8 @@ fn balloon_warning(found: Analysis, peak: Ceiling, notation: Notation) -> Text {
   if not analysis.could_balloon(peak, found.whole) { return "" }
   is_unavoidable = analysis.could_balloon(found.recommended.peak().ceiling, found.whole)
   subject = if is_unavoidable { "Like every order, it" } else { "It" }
-  limit = rows_text(analysis.balloon_limit(found.whole), notation)
-  "{subject} could balloon at !, though the tables and the final result stay within {limit}.\n"
+  threshold = rows_text(analysis.balloon_threshold(found.whole), notation)
+  "{subject} could balloon at !, though the tables and the final result stay within {threshold}.\n"
 }
 
 fn step_table(found: Analysis, steps: [Step], explains: Bool, notation: Notation) -> Text {

@@ -388,7 +388,7 @@ fn expect_covered(tables: [Table], weights: Map<Text, Text>, column: ColumnId, t
 }
 
 // What the model says about a join.
-type Facts { tables: List<Table>, values: StepValues, limit: Nat }
+type Facts { tables: List<Table>, values: StepValues, balloon_threshold: Nat }
 
 test "the flags, the verdicts and the risky first steps are the model's" (seed: u32) {
   var rng = random.new(seed)
@@ -426,12 +426,13 @@ fn checked_orders(text: Str, asked: [List<Text>]) -> Report {
 
   whole = model.lowest_value(tables).floor()
   expect report.headline.starts_with("The join has at most {counted_rows(whole)}")
-  var limit = whole
+  var threshold = whole
   for each in tables {
-    if Nat.from_u64(u64(each.rows)).compare(limit) > 0 { limit = Nat.from_u64(u64(each.rows)) }
+    rows = Nat.from_u64(u64(each.rows))
+    if rows.compare(threshold) > 0 { threshold = rows }
   }
 
-  facts = Facts { tables, values: model.step_values(tables), limit }
+  facts = Facts { tables, values: model.step_values(tables), balloon_threshold: threshold }
   best = pieces(report.sections[0].heading[0].trim_prefix("Recommended order: "), ", ")
   expect best.sorted() == listed.sorted()
   expect not model.can_stay_below(facts.values, tables.size, facts.peak_of(best))
@@ -467,7 +468,7 @@ fn Facts.expect_plan(self, section: Section, title: Str, order: [Text], best: [T
     subject = if @balloons(lowest) { "Like every order, it" } else { "It" }
     heading.push(
       "{subject} could balloon at !, though the tables and the final result stay within "
-        + "{counted_rows(@limit)}."
+        + "{counted_rows(@balloon_threshold)}."
     )
   }
 
@@ -507,7 +508,7 @@ fn Facts.value_after(self, joined: [Text]) -> Value { model.value_after(@values,
 
 fn Facts.peak_of(self, order: [Text]) -> Value { model.peak_of(@values, @ids_of(order)) }
 
-fn Facts.balloons(self, value: Value) -> Bool { value.floor().compare(@limit) > 0 }
+fn Facts.balloons(self, value: Value) -> Bool { value.floor().compare(@balloon_threshold) > 0 }
 
 // Whether the last table has a column of an earlier one.
 fn Facts.shares_a_column(self, joined: [Text]) -> Bool {
