@@ -1,7 +1,7 @@
 // The theorem that the command rests on: no data can exceed a ceiling. It's the bound of Atserias,
 // Grohe and Marx, with keys and limits. Nothing here runs. This file says what the theorem means,
 // and proofs/counting.stet says why it's true.
-part proofs/counting, proofs/limits, proofs/repeats
+part proofs/counting, proofs/limits, proofs/repeats, proofs/rows
 
 import ./analysis { Analysis, Step }
 import ./ceiling { Ceiling, Cover, Lookup, Weight, is_chain, is_cover, is_known, sizes }
@@ -101,6 +101,14 @@ pub spec fn is_reported(step: Step, found: Analysis) -> Bool {
     or found.asked.any(plan => plan.steps.has(step))
     or (found.as_listed is some(plan) and plan.steps.has(step))
     or found.risky_openings.has(step)
+}
+
+proof fn reported_step_is_about_its_tables(step: Step, found: Analysis) {
+  require is_reported(step, found)
+  claim is_selection(step.joined.sorted(), found.join.tables.size)
+  claim subjoin.is_about(step.ceiling, found.join.tables, step.joined)
+
+  prove is_selection(step.joined, found.join.tables.size)
 }
 
 pub spec fn selected(tables: [Table], ids: [TableId]) -> [Table] {

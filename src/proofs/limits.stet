@@ -3,14 +3,6 @@
 // large. Places count from 0 here, so that each is also a position in its limit's table.
 part of guarantee
 
-// How many of the first `count` rows agree with this one.
-spec fn agreeing(rows: [Row], row: Row, columns: [ColumnId], count: Int) -> Int {
-  claim result >= 0
-
-  if count <= 0 or count > rows.size { return 0 }
-  agreeing(rows, row, columns, count - 1) + Int(agree(row, rows[count - 1], columns))
-}
-
 spec fn place_of(rows: [Row], at: Int, limit: Limit) -> Int {
   claim result >= 0
 
@@ -115,7 +107,7 @@ proof fn limits_are_allowed_for(bound: Ceiling, database: Database, rows: [Joine
   require is_result(rows, database, bound.tables)
   claim rows.size <= bound.value.floor.value()
 
-  width = (1 << 56) + 1  // A row of this many values has every possible column.
+  width = full_width
   placed = placed_database(database, bound.places, width)
   results = rows.map(joined => placed_result(joined, database, bound.places, width))
   placing_respects_keys(bound, database, width)
@@ -129,7 +121,7 @@ proof fn limits_are_allowed_for(bound: Ceiling, database: Database, rows: [Joine
 }
 
 proof fn placing_respects_keys(bound: Ceiling, database: Database, width: Int) {
-  require respects(database, bound.tables), width > 1 << 56
+  require respects(database, bound.tables), width >= full_width
   claim respects(placed_database(database, bound.places, width), bound.factors)
 
   prove every id, rows in placed_database(database, bound.places, width).tables {
@@ -152,7 +144,7 @@ proof fn placed_rows_differ(
   j: Int,
   width: Int,
 ) {
-  require respects(database, bound.tables), width > 1 << 56
+  require respects(database, bound.tables), width >= full_width
   require 0 <= id < bound.tables.size, bound.factors[id].keys.any(each => each == key)
   require 0 <= i < database.tables[id].size, 0 <= j < database.tables[id].size
 
@@ -186,7 +178,7 @@ proof fn placing_keeps_agreement(
   columns: [ColumnId],
   width: Int,
 ) {
-  require 0 <= i < rows.size, 0 <= j < rows.size, width > 1 << 56
+  require 0 <= i < rows.size, 0 <= j < rows.size, width >= full_width
   require every place in places { not columns.any(column => column == place.column) }
   claim if agree(placed_row(rows, i, places, width), placed_row(rows, j, places, width), columns) {
     agree(rows[i], rows[j], columns)
@@ -195,7 +187,7 @@ proof fn placing_keeps_agreement(
 
 proof fn placing_keeps_result(bound: Ceiling, database: Database, joined: Joined, width: Int) {
   require respects_limits(database, bound.tables), is_in_join(joined, database, bound.tables)
-  require width > 1 << 56
+  require width >= full_width
 
   claim is_in_join(
     placed_result(joined, database, bound.places, width),

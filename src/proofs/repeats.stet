@@ -14,7 +14,7 @@ proof fn repeats_are_allowed_for(
   claim rows.size <= bound.value.floor.value()
 
   numbers = number_columns(described, bound.tables)
-  width = (1 << 56) + 1  // A row of this many values has every possible column.
+  width = full_width
   numbered = numbered_database(database, numbers, width)
   results = rows.map(joined => numbered_result(joined, numbers, width))
   numbering_respects_keys(described, bound.tables, database, width)
@@ -38,11 +38,6 @@ spec fn number_columns(described: [Table], tables: [Table]) -> [Int] {
   range_list(0, min(described.size, tables.size)).map(id => {
     if described[id].keys.is_empty() { Int(row_number_of(tables[id])) } else { -1 }
   })
-}
-
-// A row has to be padded to make room for its number, so a missing value gets a code of its own.
-spec fn code_at(row: Row, column: Int) -> Int {
-  if row.values.get(column) is some(value) { 2 * value + 1 } else { 0 }
 }
 
 spec fn numbered_row(row: Row, number_column: Int, position: Int, width: Int) -> Row {
@@ -99,7 +94,7 @@ proof fn numbering_respects_keys(
   database: Database,
   width: Int,
 ) {
-  require adds_row_numbers(described, tables), respects(database, described), width > 1 << 56
+  require adds_row_numbers(described, tables), respects(database, described), width >= full_width
   claim respects(numbered_database(database, number_columns(described, tables), width), tables)
 }
 
@@ -109,7 +104,9 @@ proof fn numbering_respects_limits(
   database: Database,
   width: Int,
 ) {
-  require adds_row_numbers(described, tables), respects_limits(database, described), width > 1 << 56
+  require adds_row_numbers(described, tables),
+    respects_limits(database, described),
+    width >= full_width
 
   spec numbers = number_columns(described, tables)
   claim respects_limits(numbered_database(database, numbers, width), tables)
@@ -124,7 +121,7 @@ proof fn numbering_respects_limits(
 }
 
 proof fn numbering_stays_within(rows: [Row], number_column: Int, limit: Limit, width: Int) {
-  require stays_within(rows, limit), width > 1 << 56
+  require stays_within(rows, limit), width >= full_width
 
   spec numbered = numbered_rows(rows, number_column, width)
   claim stays_within(numbered, limit)
@@ -136,15 +133,6 @@ proof fn numbering_stays_within(rows: [Row], number_column: Int, limit: Limit, w
   }
 }
 
-proof fn fewer_agree(fine: [Row], coarse: [Row], at: Int, columns: [ColumnId], count: Int) {
-  require fine.size == coarse.size, 0 <= at < fine.size
-  require every other, row in fine {
-    if agree(fine[at], row, columns) { agree(coarse[at], coarse[other], columns) }
-  }
-
-  claim agreeing(fine, fine[at], columns, count) <= agreeing(coarse, coarse[at], columns, count)
-}
-
 proof fn numbering_keeps_result(
   described: [Table],
   tables: [Table],
@@ -153,7 +141,7 @@ proof fn numbering_keeps_result(
   width: Int,
 ) {
   require adds_row_numbers(described, tables), is_in_join(joined, database, described)
-  require width > 1 << 56
+  require width >= full_width
 
   spec numbers = number_columns(described, tables)
   claim is_in_join(
@@ -166,12 +154,4 @@ proof fn numbering_keeps_result(
 proof fn selection_keeps_row_numbers(described: [Table], tables: [Table], ids: [TableId]) {
   require adds_row_numbers(described, tables), is_selection(ids, tables.size)
   claim adds_row_numbers(selected(described, ids), selected(tables, ids))
-}
-
-proof fn reported_step_is_about_its_tables(step: Step, found: Analysis) {
-  require is_reported(step, found)
-  claim is_selection(step.joined.sorted(), found.join.tables.size)
-  claim subjoin.is_about(step.ceiling, found.join.tables, step.joined)
-
-  prove is_selection(step.joined, found.join.tables.size)
 }
