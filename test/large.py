@@ -6,6 +6,8 @@ import re
 import subprocess
 import time
 
+import warehouses
+
 
 def table(name, rows, columns, keys="distinct"):
     return f"table {name} {rows} rows ({', '.join(columns)}) {keys}\n"
@@ -13,7 +15,7 @@ def table(name, rows, columns, keys="distinct"):
 
 def report_on(tables, seconds=120):
     return subprocess.check_output(
-        [os.environ["PROGRAM"]], input="".join(tables), encoding="utf-8", timeout=seconds
+        [os.environ["PROGRAM"]], input="".join(map(str, tables)), encoding="utf-8", timeout=seconds
     )
 
 
@@ -82,122 +84,30 @@ for tenants in [], [table("tenants", 8, ["tenant"], "key (tenant)")]:
     assert "is 349,088,161,262,533,405,433,760 rows, and no order's is lower" in report
 
 
-def random_warehouse(rng, table_count):
-    """Fact tables that share dimensions, some of which have a twin or a lookup of their own."""
-    fact_count, dimensions, tables = rng.randint(2, 6), {}, []
-    for i in range(table_count - fact_count):
-        rows, column = int(10 ** rng.uniform(0.5, 5)), f"k{i}"
-        kind = rng.choices(["dimension", "twin", "lookup"], [8, 1, 1])[0] if i >= 6 else "dimension"
-        if kind == "dimension":
-            dimensions[column] = (rows, [column])
-            continue
-        parent = rng.choice(list(dimensions))
-        if kind == "twin":
-            column = parent
-        else:
-            dimensions[parent][1].append(column)
-        tables.append(table(f"t{i}", rows, [column], f"key ({column})"))
-
-    for key, (rows, columns) in dimensions.items():
-        tables.append(table(f"by_{key}", rows, columns, f"key ({key})"))
-    for i in range(fact_count):
-        columns = [k for j, k in enumerate(dimensions) if j % fact_count == i or rng.random() < 0.3]
-        keys = rng.choices(["distinct", f"key ({', '.join(columns[:4])})", ""], [8, 1, 1])[0]
-        tables.append(table(f"f{i}", int(10 ** rng.uniform(6, 9)), columns, keys))
-    return rng.sample(tables, len(tables))
-
-
 def ceilings_in(report):
     """The whole join's ceiling, and the recommended order's largest."""
     patterns = r"The join has at most ([\d,]+)", r"Recommended order.*\n.* is ([\d,]+) row"
     return [re.search(pattern, report)[1] for pattern in patterns]
 
 
-# The columns to put in every table and key, and the tables that they determine.
-tenancies = [
-    ("tenant", []),
-    ("org, tenant", []),
-    ("tenant", [table("tenants", 8, ["tenant"], "key (tenant)")]),
-    ("tenant", [table("tenants", 10**9, ["tenant", "slug"], "key (tenant) key (slug)")]),
-    ("org, tenant", [table("tenants", 50, ["tenant"], "key (tenant)")]),
-    ("org, tenant", [table("tenants", 50, ["org", "tenant"], "key (tenant)")]),
-    (
-        "tenant",
-        [
-            table("plans", 3, ["tenant", "plan"], "key (tenant, plan)"),
-            table("tenants", 500, ["tenant", "plan"], "key (tenant)"),
-        ],
-    ),
-]
-
-
-def with_tenants(rng, tables):
-    """Puts a tenant in every table, but not in every key. Some tables get a uuid as one more key."""
-    columns, tenants = rng.choice(tenancies)
-    key_chance, changed = rng.choice([0, 0.5, 1]), []
-    for i, each in enumerate(tables):
-        each = each.replace("(", f"({columns}, ", -1 if rng.random() < key_chance else 1)
-        each = re.sub(r"(\(.*\)) distinct", r"\1 key \1", each)
-        if "key" in each and rng.random() < 0.3:
-            each = each.replace("(", f"(uuid{i}, ", 1) + f"key (uuid{i})\n"
-        changed.append(each)
-    return changed + tenants
-
-
-def with_shared_lookups(rng, tables):
-    """Adds lookups that up to five tables share, which may be dimensions or earlier lookups."""
-    changed = list(tables)
-    users = [at for at, each in enumerate(tables) if each.startswith("table by_")]
-    for i in range(8):
-        for at in rng.sample(users, rng.randint(2, 5)):
-            changed[at] = changed[at].replace(")", f", s{i})", 1)
-        users.append(len(changed))
-        changed.append(table(f"by_s{i}", rng.randint(2, 80), [f"s{i}"], f"key (s{i})"))
-    return changed
-
-
-def with_spare_keys(rng, tables):
-    """Calls each dimension distinct, or gives it a name that's unique together with a column."""
-    changed = []
-    for i, each in enumerate(tables):
-        if each.startswith("table by_"):
-            last = re.search(r"(\w+)\)", each)[1]
-            named = each.replace(")", f", name{i})", 1) + f"key ({last}, name{i})\n"
-            each = rng.choice([each + "distinct\n", named])
-        changed.append(each)
-    return changed
-
-
-def with_codes(rng, tables):
-    """Gives each dimension two more keys. Other tables may use one in place of its id."""
-    changed, ids = [], re.findall(r"table by_(\w+)", "".join(tables))
-    keys = {id: [id, f"code_{id}", f"maker_{id}, model_{id}"] for id in ids}
-    for each in tables:
-        if (id := each.split()[1].removeprefix("by_")) in keys:
-            each = each.replace(f"({id}", f"({', '.join(keys[id])}", 1)
-            each += "".join(f"key ({key})\n" for key in keys[id][1:])
-        else:
-            choices = rng.choice([[0], [1], [0, 1], [0, 1, 2]])
-            for id in ids:
-                each = re.sub(rf"\b{id}\b", keys[id][rng.choice(choices)], each)
-        changed.append(each)
-    return changed
-
-
 # Each is another way to build the same warehouse, so it changes neither of its two ceilings.
-variations = [with_shared_lookups, with_spare_keys, with_codes, with_tenants]
+variations = [
+    warehouses.with_shared_lookups,
+    warehouses.with_spare_keys,
+    warehouses.with_codes,
+    warehouses.with_tenants_in_some_keys,
+]
 
 # The slowest takes about a second, so the limits only catch a search that has gone exponential.
 for seed in range(60):
     rng = random.Random(seed)
-    warehouse = random_warehouse(rng, 25 + seed % 16)
+    warehouse = warehouses.random_warehouse(rng, 25 + seed % 16)
     start = time.monotonic()
     expected = ceilings_in(report_on(warehouse, seconds=30))
     limit = 5 + 5 * (time.monotonic() - start)
 
-    columns, tenants = tenancies[seed % len(tenancies)]
-    shared = [each.replace("(", f"({columns}, ") for each in warehouse]
-    assert ceilings_in(report_on(shared + tenants, seconds=limit)) == expected, seed
+    shared = warehouses.with_tenants_in_every_key(seed, warehouse)
+    assert ceilings_in(report_on(shared, seconds=limit)) == expected, seed
 
     combined = warehouse
     for vary in variations:
@@ -232,33 +142,20 @@ table t19 1190387 rows (id9, id5) distinct at most 50 rows per (id9) at most 54 
 """
 assert ceilings_in(report_on([schema], seconds=5)) == ["20,891,630,312,016,183,000"] * 2
 
-
-def with_limits(rng, line):
-    """Gives a table a limit on each column that isn't a key by itself."""
-    rows, columns = re.match(r"table \w+ (\d+) rows \((.*?)\)", line).groups()
-    return line + "".join(
-        f"  at most {2 + int(int(rows) ** rng.uniform(0.3, 0.9))} rows per ({column})\n"
-        for column in columns.split(", ")
-        if f"key ({column})" not in line
-    )
-
-
 # Warehouses of twenty tables with as many limits, and then with a tenant in each of them too.
 for seed in range(40):
     rng = random.Random(seed)
-    warehouse = [with_limits(rng, each) for each in random_warehouse(rng, 20)]
+    warehouse = [warehouses.with_random_limits(rng, each) for each in warehouses.random_warehouse(rng, 20)]
     expected = ceilings_in(report_on(warehouse, seconds=10))
 
-    columns, tenants = tenancies[seed % len(tenancies)]
-    shared = [each.replace("(", f"({columns}, ") for each in warehouse]
-    assert ceilings_in(report_on(shared + tenants, seconds=10)) == expected, seed
+    shared = warehouses.with_tenants_in_every_key(seed, warehouse)
+    assert ceilings_in(report_on(shared, seconds=10)) == expected, seed
 
 # Warehouses in which no tenant has more than half of a table.
 for seed in range(60):
     shared = [
-        each.replace("(", "(tenant, ")
-        + f"at most {2 + int(each.split()[2]) // 2} rows per (tenant)\n"
-        for each in random_warehouse(random.Random(seed), 25 + seed % 6)
+        warehouses.with_limit_per_tenant(each)
+        for each in warehouses.random_warehouse(random.Random(seed), 25 + seed % 6)
     ]
     tenants = [table("tenants", 50, ["tenant"], "key (tenant)")] * (seed % 2)
     assert "Recommended order" in report_on(shared + tenants, seconds=15)
