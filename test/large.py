@@ -1,122 +1,74 @@
 #!/usr/bin/env python3
-"""Runs large joins through the built program: some with known ceilings, and random warehouses."""
+"""Runs large joins through the built program: some with known ceilings, and random warehouses.
+
+The time limits only catch a search that has gone exponential. To run one check, pass -k WORD.
+"""
 import os
 import random
 import re
 import subprocess
 import time
+import unittest
+from dataclasses import replace
 
 import warehouses
+from warehouses import Table, distinct_table, fixed_warehouse, keyed_table, random_warehouse
+from warehouses import tenants_table, with_column, with_key, with_stand_ins, with_tenant
 
 
-def table(name, rows, columns, keys="distinct"):
-    return f"table {name} {rows} rows ({', '.join(columns)}) {keys}\n"
-
-
-def report_on(tables, seconds=120):
+def report_on(tables, seconds):
+    description = "".join(map(str, tables))
     return subprocess.check_output(
-        [os.environ["PROGRAM"]], input="".join(map(str, tables)), encoding="utf-8", timeout=seconds
+        [os.environ["PROGRAM"]], input=description, encoding="utf-8", timeout=seconds
     )
 
 
-def expect_ceiling(tables, ceiling):
-    report = report_on(tables)
-    assert report.startswith(f"The join has at most {ceiling:,} rows"), report[:200]
-    assert "Recommended order" in report
-
-
-# A fact table with 200 lookups.
-keys = [f"k{i}" for i in range(200)]
-lookups = [table(f"by_{key}", 10 + i, [key], f"key ({key})") for i, key in enumerate(keys)]
-expect_ceiling([table("facts", 10**9, ["id"] + keys, "key (id)")] + lookups, 10**9)
-
-# A cycle of 41 tables, of nearly the largest size. Each gets a weight of 1/2.
-side = 3_037_000_499
-expect_ceiling([table(f"t{i}", side**2, [f"c{i}", f"c{(i + 1) % 41}"]) for i in range(41)], side**41)
-
-# Every pair of 10 columns.
-pairs = [(i, j) for i in range(10) for j in range(i)]
-expect_ceiling([table(f"t{i}_{j}", 10**6, [f"c{i}", f"c{j}"]) for i, j in pairs], 10**30)
-
-# Twenty tables that each lack one of twenty columns. Each gets a weight of 1/19.
-expect_ceiling(
-    [table(f"t{i}", 3**19, [f"c{j}" for j in range(20) if j != i]) for i in range(20)], 3**20
-)
-
-# Twenty tables of 100 columns, all of which are in their keys.
-expect_ceiling(
-    [table(f"t{i}", 1000, ["shared"] + [f"c{i}_{j}" for j in range(99)]) for i in range(20)], 10**60
-)
-
-# Four fact tables that share 21 dimensions, whose cross products are too many to try.
-dimension_sizes = [383, 151, 13, 25091, 3, 578, 34861, 7, 986, 1883, 4]
-dimension_sizes += [160, 4630, 342, 5791, 16, 37, 9, 600, 45418, 1435]
-facts = [
-    (434_629_865, [0, 4, 5, 6, 8, 11, 12, 13, 14, 15, 16, 18, 20]),
-    (1_796_841, [0, 1, 4, 5, 8, 9, 11, 13, 15, 16, 17, 18, 20]),
-    (986_036_092, [2, 6, 7, 9, 10, 13, 14, 17, 18, 19]),
-    (908_270_025, [0, 3, 4, 6, 7, 11, 13, 15, 19]),
-]
-assert "is 74,855,315,835,059,147,355,719 rows, and no order's is lower" in report_on(
-    [table(f"d{i}", rows, [f"k{i}"], f"key (k{i})") for i, rows in enumerate(dimension_sizes)]
-    + [table(f"f{i}", rows, [f"k{j}" for j in ids]) for i, (rows, ids) in enumerate(facts)],
-    seconds=15,
-)
-
-# The same shape, with a tenant in every table and every key, and then with a table of tenants too.
-dimension_sizes = [602797, 548450, 19, 26, 150485, 47846, 22317, 347, 10708, 10814, 8054]
-dimension_sizes += [61, 1423, 928, 41215, 942101, 558441, 5258, 1675, 219, 15]
-facts = [
-    (479_418_302, [0, 1, 3, 4, 5, 8, 10, 11, 12, 13, 14, 16, 19, 20]),
-    (312_301_067, [1, 5, 7, 9, 11, 13, 17]),
-    (744_877_977, [0, 2, 6, 10, 11, 12, 14, 15, 17, 18, 20]),
-    (1_500_640, [3, 6, 7, 8, 11, 13, 15, 18, 19]),
-]
-warehouse = [
-    table(f"d{i}", rows, ["tenant", f"c{i}"], f"key (tenant, c{i})")
-    for i, rows in enumerate(dimension_sizes)
-]
-for i, (rows, ids) in enumerate(facts):
-    warehouse.append(table(f"f{i}", rows, ["tenant"] + [f"c{j}" for j in ids]))
-for tenants in [], [table("tenants", 8, ["tenant"], "key (tenant)")]:
-    report = report_on(warehouse + tenants, seconds=5)
-    assert report.startswith("The join has at most 128,396,194,751,486,397,492,968 rows")
-    assert "is 349,088,161,262,533,405,433,760 rows, and no order's is lower" in report
-
-
-def ceilings_in(report):
+def ceilings_of(tables, seconds=120):
     """The whole join's ceiling, and the recommended order's largest."""
-    patterns = r"The join has at most ([\d,]+)", r"Recommended order.*\n.* is ([\d,]+) row"
-    return [re.search(pattern, report)[1] for pattern in patterns]
+    report = report_on(tables, seconds)
+    whole = re.match(r"The join has at most ([\d,]+) row", report)
+    peak = re.search(r"Recommended order.*\n.* is ([\d,]+) rows?, and no order's is lower", report)
+    assert whole and peak, report[:200]
+    return int(whole[1].replace(",", "")), int(peak[1].replace(",", ""))
 
 
-# Each is another way to build the same warehouse, so it changes neither of its two ceilings.
-variations = [
-    warehouses.with_shared_lookups,
-    warehouses.with_spare_keys,
-    warehouses.with_codes,
-    warehouses.with_tenants_in_some_keys,
-]
+class RegularShapes(unittest.TestCase):
+    """Joins whose whole ceiling can be worked out by hand."""
 
-# The slowest takes about a second, so the limits only catch a search that has gone exponential.
-for seed in range(60):
-    rng = random.Random(seed)
-    warehouse = warehouses.random_warehouse(rng, 25 + seed % 16)
-    start = time.monotonic()
-    expected = ceilings_in(report_on(warehouse, seconds=30))
-    limit = 5 + 5 * (time.monotonic() - start)
+    def expect_ceiling(self, tables, expected):
+        whole, _ = ceilings_of(tables)
+        self.assertEqual(whole, expected)
 
-    shared = warehouses.with_tenants_in_every_key(seed, warehouse)
-    assert ceilings_in(report_on(shared, seconds=limit)) == expected, seed
+    def test_a_fact_table_with_200_lookups(self):
+        keys = [f"k{i}" for i in range(200)]
+        lookups = [keyed_table(f"by_{key}", 10 + i, [key]) for i, key in enumerate(keys)]
+        self.expect_ceiling([keyed_table("facts", 10**9, ["id"] + keys)] + lookups, 10**9)
 
-    combined = warehouse
-    for vary in variations:
-        assert ceilings_in(report_on(vary(rng, warehouse), seconds=limit)) == expected, (seed, vary)
-        combined = vary(rng, combined)
-    assert ceilings_in(report_on(combined, seconds=limit)) == expected, seed
+    def test_a_cycle_of_41_tables_of_nearly_the_largest_size(self):
+        # Each gets a weight of 1/2.
+        side = 3_037_000_499
+        lists = [[f"c{i}", f"c{(i + 1) % 41}"] for i in range(41)]
+        tables = [distinct_table(f"t{i}", side**2, columns) for i, columns in enumerate(lists)]
+        self.expect_ceiling(tables, side**41)
 
-# Twenty tables with a limit on every foreign key.
-schema = """
+    def test_every_pair_of_10_columns(self):
+        pairs = [(i, j) for i in range(10) for j in range(i)]
+        tables = [distinct_table(f"t{i}_{j}", 10**6, [f"c{i}", f"c{j}"]) for i, j in pairs]
+        self.expect_ceiling(tables, 10**30)
+
+    def test_20_tables_that_each_lack_one_of_20_columns(self):
+        # Each gets a weight of 1/19.
+        lists = [[f"c{j}" for j in range(20) if j != i] for i in range(20)]
+        tables = [distinct_table(f"t{i}", 3**19, columns) for i, columns in enumerate(lists)]
+        self.expect_ceiling(tables, 3**20)
+
+    def test_20_tables_with_100_columns_in_their_keys(self):
+        lists = [["shared"] + [f"c{i}_{j}" for j in range(99)] for i in range(20)]
+        tables = [distinct_table(f"t{i}", 1000, columns) for i, columns in enumerate(lists)]
+        self.expect_ceiling(tables, 10**60)
+
+
+SCHEMA_WITH_LIMITS = """
 table t0 359621 rows (id0) distinct
 table t1 31308976 rows (id1, id0) key (id1) at most 2602 rows per (id0)
 table t2 3598 rows (id2, id1) key (id2) at most 50 rows per (id1)
@@ -140,93 +92,173 @@ table t17 42138 rows (id17, id4) key (id17) at most 772 rows per (id4)
 table t18 30992 rows (id0, id15) distinct at most 3 rows per (id0) at most 33 rows per (id15)
 table t19 1190387 rows (id9, id5) distinct at most 50 rows per (id9) at most 54 rows per (id5)
 """
-assert ceilings_in(report_on([schema], seconds=5)) == ["20,891,630,312,016,183,000"] * 2
 
-# Warehouses of twenty tables with as many limits, and then with a tenant in each of them too.
-for seed in range(40):
-    rng = random.Random(seed)
-    warehouse = [warehouses.with_random_limits(rng, each) for each in warehouses.random_warehouse(rng, 20)]
-    expected = ceilings_in(report_on(warehouse, seconds=10))
 
-    shared = warehouses.with_tenants_in_every_key(seed, warehouse)
-    assert ceilings_in(report_on(shared, seconds=10)) == expected, seed
+class HardCases(unittest.TestCase):
+    """Joins with known ceilings, in shapes that can stall a search."""
 
-# Warehouses in which no tenant has more than half of a table.
-for seed in range(60):
-    shared = [
-        warehouses.with_limit_per_tenant(each)
-        for each in warehouses.random_warehouse(random.Random(seed), 25 + seed % 6)
-    ]
-    tenants = [table("tenants", 50, ["tenant"], "key (tenant)")] * (seed % 2)
-    assert "Recommended order" in report_on(shared + tenants, seconds=15)
+    def test_dimensions_whose_cross_products_are_too_many_to_try(self):
+        dimensions, facts = fixed_warehouse(
+            [383, 151, 13, 25091, 3, 578, 34861, 7, 986, 1883, 4]
+            + [160, 4630, 342, 5791, 16, 37, 9, 600, 45418, 1435],
+            [
+                (434_629_865, [0, 4, 5, 6, 8, 11, 12, 13, 14, 15, 16, 18, 20]),
+                (1_796_841, [0, 1, 4, 5, 8, 9, 11, 13, 15, 16, 17, 18, 20]),
+                (986_036_092, [2, 6, 7, 9, 10, 13, 14, 17, 18, 19]),
+                (908_270_025, [0, 3, 4, 6, 7, 11, 13, 15, 19]),
+            ],
+        )
+        _, peak = ceilings_of(dimensions + facts, seconds=15)
+        self.assertEqual(peak, 74_855_315_835_059_147_355_719)
 
-# A tenant that's missing from one fact table's second key, and then from every dimension's key.
-dimension_sizes = [63409, 58240, 5, 7, 18186, 6484, 3264, 77, 1685, 1700, 1304, 16, 274, 186, 5669]
-dimension_sizes += [94773, 59194, 888, 317, 50, 4, 4, 390, 85, 162]
-facts = [
-    (876_858_909, [0, 4, 5, 6, 7, 8, 9, 12, 14, 16, 20, 23, 24]),
-    (8_620_510, [1, 5, 7, 8, 9, 11, 13, 14, 16, 17, 21]),
-    (154_266_107, [1, 2, 3, 5, 6, 9, 10, 11, 14, 16, 17, 18, 19, 21, 22, 24]),
-    (2_700_774, [0, 3, 7, 11, 12, 14, 15, 16, 19, 20, 22, 23]),
+    def test_a_tenant_in_every_key_with_or_without_a_table_of_tenants(self):
+        dimensions, facts = fixed_warehouse(
+            [602797, 548450, 19, 26, 150485, 47846, 22317, 347, 10708, 10814, 8054]
+            + [61, 1423, 928, 41215, 942101, 558441, 5258, 1675, 219, 15],
+            [
+                (479_418_302, [0, 1, 3, 4, 5, 8, 10, 11, 12, 13, 14, 16, 19, 20]),
+                (312_301_067, [1, 5, 7, 9, 11, 13, 17]),
+                (744_877_977, [0, 2, 6, 10, 11, 12, 14, 15, 17, 18, 20]),
+                (1_500_640, [3, 6, 7, 8, 11, 13, 15, 18, 19]),
+            ],
+        )
+        tables = [with_tenant(table) for table in dimensions + facts]
+        expected = 128_396_194_751_486_397_492_968, 349_088_161_262_533_405_433_760
+        self.assertEqual(ceilings_of(tables, seconds=5), expected)
+        self.assertEqual(ceilings_of(tables + [tenants_table(8)], seconds=5), expected)
+
+    def test_a_tenant_that_some_keys_lack(self):
+        dimensions, facts = fixed_warehouse(
+            [63409, 58240, 5, 7, 18186, 6484, 3264, 77, 1685, 1700, 1304, 16, 274, 186, 5669]
+            + [94773, 59194, 888, 317, 50, 4, 4, 390, 85, 162],
+            [
+                (876_858_909, [0, 4, 5, 6, 7, 8, 9, 12, 14, 16, 20, 23, 24]),
+                (8_620_510, [1, 5, 7, 8, 9, 11, 13, 14, 16, 17, 21]),
+                (154_266_107, [1, 2, 3, 5, 6, 9, 10, 11, 14, 16, 17, 18, 19, 21, 22, 24]),
+                (2_700_774, [0, 3, 7, 11, 12, 14, 15, 16, 19, 20, 22, 23]),
+            ],
+        )
+        facts = [
+            Table(table.name, table.rows, [f"id{i}"] + table.columns, keys=[table.columns])
+            for i, table in enumerate(map(with_tenant, facts))
+        ]
+        expected = 1_444_546_512_147_065_445_909_587, 2_374_700_262_314_291_642_704_680
+
+        with self.subTest("one fact table's second key"):
+            tables = [with_tenant(table) for table in dimensions]
+            tables += facts[:3] + [with_key(facts[3], ["id3"])]
+            self.assertEqual(ceilings_of([tenants_table(50)] + tables, seconds=10), expected)
+
+        with self.subTest("every dimension's key"):
+            tables = [with_tenant(table, in_keys=False) for table in dimensions] + facts
+            self.assertEqual(ceilings_of([tenants_table(50)] + tables, seconds=10), expected)
+
+    def test_three_fact_tables_use_ids_and_two_use_codes(self):
+        dimensions, facts = fixed_warehouse(
+            [343, 1044, 45598, 393, 609, 1390, 21, 636, 2160, 11705, 8, 73, 8, 13912, 4173]
+            + [4, 83151, 69408, 2771, 1862, 16, 3, 754, 5, 22, 38, 4, 386, 303, 19539],
+            [
+                (36_088_791, [0, 5, 6, 10, 12, 13, 14, 15, 16, 20, 24, 25, 26]),
+                (
+                    15_569_446,
+                    [0, 1, 4, 5, 6, 7, 10, 11, 12, 13, 14, 16, 17, 20, 21, 23, 25, 26, 28, 29],
+                ),
+                (818_063_787, [1, 2, 4, 7, 9, 11, 12, 13, 15, 16, 17, 18, 19, 21, 22, 27]),
+                (397_719_608, [0, 1, 3, 5, 6, 8, 10, 13, 16, 17, 18, 20, 22, 23, 26, 27, 28]),
+                (1_608_156, [0, 4, 5, 7, 8, 9, 10, 12, 13, 14, 17, 19, 24, 26, 27, 28, 29]),
+            ],
+        )
+        tables = [
+            with_key(with_column(table, f"code{i}"), [f"code{i}"])
+            for i, table in enumerate(dimensions)
+        ]
+        codes = {f"k{i}": [f"code{i}"] for i in range(len(dimensions))}
+        tables += facts[:3] + [with_stand_ins(table, codes) for table in facts[3:]]
+        expected = 698_690_856_220_750_938_522, 33_006_598_657_754_556_320_640
+        self.assertEqual(ceilings_of(tables, seconds=10), expected)
+
+    def test_up_to_three_dimensions_share_each_of_ten_lookups(self):
+        dimensions, facts = fixed_warehouse(
+            [36, 9, 191, 15, 6, 202, 42736, 12648, 8774, 31, 822, 55, 18, 9, 29, 47167]
+            + [16987, 13487, 12647, 23, 78, 2095, 6216, 22177, 28855],
+            [
+                (20_796_024, [0, 1, 2, 5, 8, 10, 12, 13, 15, 16, 18, 20, 21]),
+                (471_060_288, [0, 1, 4, 5, 6, 9, 11, 14, 15, 16, 17, 18, 21, 23, 24]),
+                (115_759_918, [2, 3, 5, 7, 9, 10, 12, 14, 16, 17, 18, 21, 22]),
+                (10_983_426, [0, 2, 3, 8, 11, 13, 14, 16, 18, 19, 20, 23, 24]),
+                (87_965_618, [4, 9, 11, 13, 14, 15, 17, 19, 20, 22, 23, 24]),
+            ],
+        )
+
+        # Each lookup's size, and the dimensions that use it.
+        shared = [(4, [10, 12, 21]), (4, [0, 9, 18]), (6, [9, 19]), (9, [2]), (27, [16, 17])]
+        shared += [(5, [2, 6, 13]), (5, [18, 23]), (71, [1]), (8, [3, 7, 19]), (3, [2, 9, 23])]
+        lookups = []
+        for i, (rows, users) in enumerate(shared):
+            lookups.append(keyed_table(f"l{i}", rows, [f"s{i}"]))
+            for at in users:
+                dimensions[at] = with_column(dimensions[at], f"s{i}")
+        expected = 31_723_732_435_625_931_027_570, 53_863_718_593_181_742_181_010
+        self.assertEqual(ceilings_of(dimensions + lookups + facts, seconds=10), expected)
+
+        with self.subTest("each dimension is called distinct, which its key already implies"):
+            restated = [replace(table, distinct=True) for table in dimensions]
+            self.assertEqual(ceilings_of(restated + lookups + facts, seconds=10), expected)
+
+    def test_20_tables_with_a_limit_on_every_foreign_key(self):
+        expected = 20_891_630_312_016_183_000
+        self.assertEqual(ceilings_of([SCHEMA_WITH_LIMITS], seconds=5), (expected, expected))
+
+
+# Each is another way to build the same warehouse, so it changes neither of its two ceilings.
+VARIATIONS = [
+    warehouses.with_shared_lookups,
+    warehouses.with_spare_keys,
+    warehouses.with_codes,
+    warehouses.with_tenants_in_some_keys,
 ]
-for in_key, last_key in ("tenant, ", "key (id3)"), ("", ""):
-    warehouse = [table("tenants", 50, ["tenant"], "key (tenant)")]
-    for i, rows in enumerate(dimension_sizes):
-        warehouse.append(table(f"d{i}", rows, ["tenant", f"k{i}"], f"key ({in_key}k{i})"))
-    for i, (rows, ids) in enumerate(facts):
-        key = ["tenant"] + [f"k{j}" for j in ids]
-        warehouse.append(table(f"f{i}", rows, [f"id{i}"] + key, f"key ({', '.join(key)})"))
-    assert ceilings_in(report_on(warehouse + [last_key], seconds=10)) == [
-        "1,444,546,512,147,065,445,909,587",
-        "2,374,700,262,314,291,642,704,680",
-    ]
 
-# Three fact tables refer to the dimensions by id, and two by code.
-dimension_sizes = [343, 1044, 45598, 393, 609, 1390, 21, 636, 2160, 11705, 8, 73, 8, 13912, 4173]
-dimension_sizes += [4, 83151, 69408, 2771, 1862, 16, 3, 754, 5, 22, 38, 4, 386, 303, 19539]
-facts = [
-    (36_088_791, [0, 5, 6, 10, 12, 13, 14, 15, 16, 20, 24, 25, 26]),
-    (15_569_446, [0, 1, 4, 5, 6, 7, 10, 11, 12, 13, 14, 16, 17, 20, 21, 23, 25, 26, 28, 29]),
-    (818_063_787, [1, 2, 4, 7, 9, 11, 12, 13, 15, 16, 17, 18, 19, 21, 22, 27]),
-    (397_719_608, [0, 1, 3, 5, 6, 8, 10, 13, 16, 17, 18, 20, 22, 23, 26, 27, 28]),
-    (1_608_156, [0, 4, 5, 7, 8, 9, 10, 12, 13, 14, 17, 19, 24, 26, 27, 28, 29]),
-]
-warehouse = [
-    table(f"d{i}", rows, [f"id{i}", f"code{i}"], f"key (id{i}) key (code{i})")
-    for i, rows in enumerate(dimension_sizes)
-]
-for i, (rows, ids) in enumerate(facts):
-    warehouse.append(table(f"f{i}", rows, [f"id{j}" if i < 3 else f"code{j}" for j in ids]))
-assert ceilings_in(report_on(warehouse, seconds=10)) == [
-    "698,690,856,220,750,938,522",
-    "33,006,598,657,754,556,320,640",
-]
 
-# Up to three dimensions share each of ten lookups.
-dimension_sizes = [36, 9, 191, 15, 6, 202, 42736, 12648, 8774, 31, 822, 55, 18, 9, 29, 47167]
-dimension_sizes += [16987, 13487, 12647, 23, 78, 2095, 6216, 22177, 28855]
-lookups = [(4, [10, 12, 21]), (4, [0, 9, 18]), (6, [9, 19]), (9, [2]), (27, [16, 17])]
-lookups += [(5, [2, 6, 13]), (5, [18, 23]), (71, [1]), (8, [3, 7, 19]), (3, [2, 9, 23])]
-facts = [
-    (20_796_024, [0, 1, 2, 5, 8, 10, 12, 13, 15, 16, 18, 20, 21]),
-    (471_060_288, [0, 1, 4, 5, 6, 9, 11, 14, 15, 16, 17, 18, 21, 23, 24]),
-    (115_759_918, [2, 3, 5, 7, 9, 10, 12, 14, 16, 17, 18, 21, 22]),
-    (10_983_426, [0, 2, 3, 8, 11, 13, 14, 16, 18, 19, 20, 23, 24]),
-    (87_965_618, [4, 9, 11, 13, 14, 15, 17, 19, 20, 22, 23, 24]),
-]
-warehouse = []
-for i, rows in enumerate(dimension_sizes):
-    columns = [f"s{j}" for j, (_, ids) in enumerate(lookups) if i in ids]
-    warehouse.append(table(f"d{i}", rows, [f"k{i}"] + columns, f"key (k{i})"))
-for i, (rows, _) in enumerate(lookups):
-    warehouse.append(table(f"l{i}", rows, [f"s{i}"], f"key (s{i})"))
-for i, (rows, ids) in enumerate(facts):
-    warehouse.append(table(f"f{i}", rows, [f"k{j}" for j in ids]))
-assert ceilings_in(report_on(warehouse, seconds=10)) == [
-    "31,723,732,435,625,931,027,570",
-    "53,863,718,593,181,742,181,010",
-]
+class RandomWarehouses(unittest.TestCase):
+    """The slowest of these takes about a second."""
 
-# The same, with each dimension called `distinct` as well, which its key already implies.
-restated = [each + "distinct\n" for each in warehouse[:25]] + warehouse[25:]
-assert ceilings_in(report_on(restated, seconds=10)) == ceilings_in(report_on(warehouse))
+    def test_25_to_40_tables_keep_their_ceilings_however_they_are_built(self):
+        for seed in range(60):
+            with self.subTest(seed=seed):
+                rng = random.Random(seed)
+                plain = random_warehouse(rng, 25 + seed % 16)
+                start = time.monotonic()
+                expected = ceilings_of(plain, seconds=30)
+                seconds = 5 + 5 * (time.monotonic() - start)
+
+                shared = warehouses.with_tenants_in_every_key(seed, plain)
+                self.assertEqual(ceilings_of(shared, seconds), expected, "tenants in every key")
+
+                combined = plain
+                for vary in VARIATIONS:
+                    varied = vary(rng, plain)
+                    self.assertEqual(ceilings_of(varied, seconds), expected, vary.__name__)
+                    combined = vary(rng, combined)
+                self.assertEqual(ceilings_of(combined, seconds), expected, "all the variations")
+
+    def test_20_tables_with_many_limits_keep_their_ceilings_with_tenants(self):
+        for seed in range(40):
+            with self.subTest(seed=seed):
+                rng = random.Random(seed)
+                plain = random_warehouse(rng, 20)
+                limited = [warehouses.with_random_limits(rng, table) for table in plain]
+                shared = warehouses.with_tenants_in_every_key(seed, limited)
+                self.assertEqual(ceilings_of(shared, seconds=10), ceilings_of(limited, seconds=10))
+
+    def test_25_to_30_tables_with_limits_per_tenant_get_an_order(self):
+        for seed in range(60):
+            with self.subTest(seed=seed):
+                plain = random_warehouse(random.Random(seed), 25 + seed % 6)
+                tables = [warehouses.with_limit_per_tenant(table) for table in plain]
+                if seed % 2 == 1:
+                    tables.append(tenants_table(50))
+                self.assertIn("Recommended order", report_on(tables, seconds=15))
+
+
+if __name__ == "__main__":
+    unittest.main()

@@ -28,6 +28,15 @@ def keyed_table(name, rows, columns):
     return Table(name, rows, columns, [columns[:1]])
 
 
+def fixed_warehouse(dimension_sizes, facts):
+    """Returns dimensions and fact tables. Each of `facts` is a size and the dimensions it uses."""
+    dimensions = [keyed_table(f"d{i}", rows, [f"k{i}"]) for i, rows in enumerate(dimension_sizes)]
+    fact_tables = [
+        distinct_table(f"f{i}", rows, [f"k{j}" for j in ids]) for i, (rows, ids) in enumerate(facts)
+    ]
+    return dimensions, fact_tables
+
+
 def random_warehouse(rng, table_count):
     """Fact tables that share dimensions, some of which have a twin or a lookup of their own."""
     fact_count, dimensions, tables = rng.randint(2, 6), {}, []
@@ -50,7 +59,8 @@ def random_warehouse(rng, table_count):
         columns = [k for j, k in enumerate(dimensions) if j % fact_count == i or rng.random() < 0.3]
         kind = rng.choices(["distinct", "keyed", "repeating"], [8, 1, 1])[0]
         keys = [columns[:4]] if kind == "keyed" else []
-        tables.append(Table(f"f{i}", int(10 ** rng.uniform(6, 9)), columns, keys, kind == "distinct"))
+        rows = int(10 ** rng.uniform(6, 9))
+        tables.append(Table(f"f{i}", rows, columns, keys, distinct=kind == "distinct"))
     return rng.sample(tables, len(tables))
 
 
@@ -106,7 +116,7 @@ def with_tenants_in_every_key(seed, tables):
 
 
 def with_tenants_in_some_keys(rng, tables):
-    """Puts a tenant in every table, but not in every key. Some tables get a uuid as one more key."""
+    """Puts a tenant in every table, but not in every key. Some tables get a uuid as a key too."""
     tenant, determined = rng.choice(TENANCIES)
     key_chance, changed = rng.choice([0, 0.5, 1]), []
     for i, table in enumerate(tables):
