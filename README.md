@@ -1,22 +1,73 @@
 # joinbound
 
-How big can this join get? From table sizes, keys and limits alone, `joinbound` proves a ceiling on
-a join and on each of its steps. It recommends the order whose largest ceiling is lowest, and flags
-orders that could balloon.
+How big can this join get? `joinbound` answers that when you know a database's table sizes and keys,
+but can't see its rows. It proves a ceiling on the rows of a join, and on each step along the way.
+It recommends the order whose largest ceiling is lowest, and flags orders that could balloon.
 
-    stet release -o out/joinbound
-    out/joinbound examples/follows.join
-    out/joinbound --explain < examples/triangle.join
-    out/joinbound --short examples/payments.join
+## An example
+The file examples/follows.join describes three tables, and asks about one order of joining them.
+
+```
+# Who likes a post by someone they follow?
+table follows 2,000,000 rows (reader, author) distinct
+table likes   5,000,000 rows (reader, post) distinct
+table posts     800,000 rows (post, author) key (post)
+
+order follows, likes, posts
+```
+
+Build the program, and run it on that file:
+
+```
+stet release -o out/joinbound
+out/joinbound examples/follows.join
+```
+
+It prints this report:
+
+```
+The join has at most 5,000,000 rows.
+
+  Table         Rows  Weight
+  follows  2,000,000  0
+  likes    5,000,000  1
+  posts      800,000  0
+
+  Column  In              Accounted for
+  reader  follows, likes  covered: likes 1
+  author  follows, posts  determined by the key (post) of posts
+  post    likes, posts    covered: likes 1
+
+Recommended order: likes, posts, follows
+Its largest ceiling is 5,000,000 rows, and no order's is lower.
+
+  Step             Ceiling    Weights
+  likes + posts  5,000,000    likes 1
+  + follows      5,000,000    likes 1
+
+Your order: follows, likes, posts
+Its largest ceiling is 10,000,000,000,000 rows, where the recommended order's is 5,000,000.
+It could balloon at !, though the tables and the final result stay within 5,000,000 rows.
+
+  Step                        Ceiling     Weights
+  follows + likes  10,000,000,000,000  !  follows 1, likes 1
+  + posts                   5,000,000     likes 1
+
+Any order that starts with one of these could balloon.
+
+  Step                        Ceiling     Weights
+  follows + likes  10,000,000,000,000  !  follows 1, likes 1
+  follows + posts   1,600,000,000,000  !  follows 1, posts 1
+```
+
+So the join can't have more than 5,000,000 rows. Starting with `follows` and `likes` could make ten
+trillion on the way there, and the recommended order never goes above five million.
+
+With no file, the program reads standard input. `--explain` accounts for the columns of every step,
+and `--short` writes big ceilings as in "4.8 trillion".
 
 ## Describing a join
-
-    # Who likes a post by someone they follow?
-    table follows 2,000,000 rows (reader, author) distinct
-    table likes   5,000,000 rows (reader, post) distinct
-    table posts     800,000 rows (post, author) key (post)
-
-    order follows, likes, posts
+Give each table a name, a size, its columns, and any keys and limits.
 
 - **Tables are joined on every column whose name they share.** So give `posts.id` and
   `likes.post_id` one name, and keep two unrelated `name` columns apart, as in `users.name`. You only
@@ -37,11 +88,11 @@ orders that could balloon.
 - `at most 5 rows per (a, b)` is a limit. It says that no more than five rows, counting repeats,
   agree on both a and b. A table may have several among its keys. A limit of 1 is a key.
 - Each `order` line asks about an order of your own, and has to name every table once. With none,
-  the tables' order is checked.
+  the report checks the order in which the tables are listed.
 
 ## Reading the report
-It begins with the whole join's ceiling, which is the product of the sizes, each raised to its
-table's weight. For examples/triangle.join:
+The report begins with the whole join's ceiling, which is the product of the sizes, each raised to
+its table's weight. Weights may be fractions, as they are for examples/triangle.join:
 
     The join has at most 94,868,329 rows: 40,000^(1/2) × 900,000^(1/2) × 250,000^(1/2), rounded down.
 
@@ -49,28 +100,13 @@ Each column is then accounted for. Either the weights of its tables add up to at
 determines it from such columns. A weight that's marked "through keys" belongs to a table whose row
 determines the column without having it. `--explain` shows this for every step too.
 
-Then come the orders. For examples/follows.join:
-
-    Recommended order: likes, posts, follows
-    Its largest ceiling is 5,000,000 rows, and no order's is lower.
-
-      Step             Ceiling    Weights
-      likes + posts  5,000,000    likes 1
-      + follows      5,000,000    likes 1
-
-    Your order: follows, likes, posts
-    Its largest ceiling is 10,000,000,000,000 rows, where the recommended order's is 5,000,000.
-    It could balloon at !, though the tables and the final result stay within 5,000,000 rows.
-
-      Step                        Ceiling     Weights
-      follows + likes  10,000,000,000,000  !  follows 1, likes 1
-      + posts                   5,000,000     likes 1
+Then come the orders, with a ceiling for each step. An order adds one table at a time, and may have
+cross products. A step could balloon, and gets a `!`, if its ceiling is above both the whole join's
+and the size of the largest table. That's judged by the ceilings in full, which are rounded down.
 
 A ceiling is a worst case, and not an estimate. With keys of several columns, it may be higher than
-any data can reach. A step could balloon, and gets a `!`, if its ceiling is above both the whole
-join's and the size of the largest table. That's judged by the ceilings in full, which are rounded
-down. An order adds one table at a time, and may have cross products. Plans that join two
-intermediate results aren't considered, and one may stay small even where every order could balloon.
+any data can reach. Plans that join two intermediate results aren't considered, and one may stay
+small even where every order could balloon.
 
 The exit code is 0 for a report, even with flags, 1 for a mistake in the description, 2 for a wrong
 option or a file that can't be read, 3 if output was lost, and 141 if its reader closed the pipe.
@@ -122,7 +158,7 @@ and gives it a weight, which counts toward that place alone:
 The proofs are about the numbers, orders and reasons that the program works out. Reading your
 description and writing the report are only tested, and nothing proves that a run finishes.
 
-**Proved**
+### Proved
 - No data that respects the sizes, keys and limits gives the whole join, or any step in the report,
   more rows than its ceiling, even if the tables with no key repeat rows. src/guarantee.stet states
   this in terms of rows, for inner joins on equal columns.
@@ -147,52 +183,57 @@ description and writing the report are only tested, and nothing proves that a ru
 - A join never has an `id` that is, by itself, a key of two tables, and the check for one finds
   nothing else. That `distinct` and a limit of 1 are read as keys is only tested.
 
-**Checked on every run:** a ceiling's weights cover every column in full, or leave it to a key, and
-each limit that it uses belongs to one of its tables. The program would stop before it printed one
+### Checked on every run
+The program checks that a ceiling's weights cover every column in full, or leave it to a key, and
+that each limit that it uses belongs to one of its tables. It would stop before it printed a ceiling
 that didn't pass. The proofs about rows and reasons rest on this check, and so don't trust the
 search for weights. A ceiling with limits is also compared with the best that was found without
 them, and is kept only if it's lower.
 
-**Only tested**
-- That no other weights give a lower ceiling. Random joins of up to eight tables are compared with a
+### Only tested
+- No other weights give a lower ceiling. Random joins of up to eight tables are compared with a
   model that tries every candidate (src/model.tests). With limits, joins of five tables are compared
   with the model, and joins of nine with the search that's used without limits. The search's quicker
   comparison uses logarithms where the answer is far from a tie, and integer powers otherwise.
-- That adding a limit, or lowering one, never raises a ceiling, and that a limit whose weight is 0
-  is in none of a ceiling's reasons.
-- That no other order has a lower largest ceiling, which "no order's is lower" and "Like every
-  order" both rely on. The tests try every order of random joins, with and without tenant columns
-  and limits. The largest of these joins have seven to nine tables, depending on the kind, and the
-  narrower search that larger joins may need is tried on them too. Warehouses of 25 to 40 tables
-  have to keep their ceilings when they're given tenants, more keys or shared lookups.
-- Reading the description, and naming the line of a mistake. Every letter in Unicode is tried
-  against its other case.
-- Writing the report, which includes placing each `!` and listing the worst first step first. Random
-  reports are read back: their weights and reasons are checked against the description, their flags
-  against the model, and their ceilings against rows that SQLite joins.
-- That `--short` changes nothing but how ceilings are written. Random reports are compared, line by
-  line, with the same reports in full.
-- The exit codes.
+- Adding a limit, or lowering one, never raises a ceiling. A limit whose weight is 0 is in none of a
+  ceiling's reasons.
+- No other order has a lower largest ceiling than the recommended one. The report's "no order's is
+  lower" and "Like every order" both rely on this. The tests try every order of random joins, with
+  and without tenant columns and limits. The largest of these joins have seven to nine tables,
+  depending on the kind, and the narrower search that larger joins may need is tried on them too.
+  Warehouses of 25 to 40 tables have to keep their ceilings when they're given tenants, more keys or
+  shared lookups.
+- The description is read as it's written, and an error names the line of the mistake. Every letter
+  in Unicode is tried against its other case.
+- The report says what was worked out, with each `!` in its place and the worst first step listed
+  first. Random reports are read back: their weights and reasons are checked against the
+  description, their flags against the model, and their ceilings against rows that SQLite joins.
+- `--short` changes nothing but how ceilings are written. Random reports are compared, line by line,
+  with the same reports in full.
+- The exit codes are the ones listed above.
 
-**Time.** Typical joins of 40 tables take under a second, and so does a fact table with 200 lookups.
-So do several fact tables that share 30 dimensions, even if they use different keys of those, the
-keys have several columns, or the dimensions share lookups. A tenant column that's in every table
-adds next to nothing, whichever keys it's in, unless a limit is on it alone. Nor does a table of
-tenants. With a limit on every foreign key, typical joins of 20 tables take under a second. But the
-searches are exact, and exponential at worst, and there's no time limit. Nothing is printed until
-they end. These can be slow, and a few more tables make them far slower:
-- A warehouse whose tenant column is missing from a table, such as a lookup of plans or countries.
-  Of 48 with 30 to 43 tables, 15 ran past 20 seconds. One of 31 tables was stopped after 9 minutes,
-  with 5 GB in use.
-- Several fact tables that share many dimensions, with a limit on every foreign key. With tight
-  limits, 7 of 18 with 30 tables took over 5 seconds, and half of those with 40 ran past 20.
-- A warehouse where the columns of the dimensions' lookups are also in other tables' keys or limits.
-  With such columns in the fact tables' keys, the slowest of 60 with about 40 tables took 21 seconds.
-  With limits on them in the dimensions, the slowest of 60 took 12 seconds. With a second table for
-  some lookups, the slowest of 400 took 4 seconds.
-- One table with very many limits. A fact table with 50 lookups and a limit for each took under a
-  second, and ones with 100 took up to 8 seconds.
-- Tables that overlap heavily, so that the weights need large denominators. 30 of one size that each
-  had a random half of 30 columns took up to 5 seconds. With 35, the exit code may be 4.
-- A cycle that's built to defeat the search for an order. A triangle beside a chain of tiny tables
+## How long it takes
+Typical joins of 40 tables take under a second, and so does a fact table with 200 lookups. So do
+several fact tables that share 30 dimensions, even if they use different keys of those, the keys
+have several columns, or the dimensions share lookups. A tenant column, which is one that's in every
+table, adds next to nothing, whichever keys it's in, unless a limit is on it alone. A table of
+tenants adds next to nothing too. With a limit on every foreign key, typical joins of 20 tables take
+under a second.
+
+But the searches are exact, and exponential at worst, and there's no time limit. Nothing is printed
+until they end. These shapes are still slow, and a few more tables make them far slower:
+- A warehouse can stall if its tenant column is missing from a table, such as a lookup of plans or
+  countries. Of 48 with 30 to 43 tables, 15 ran past 20 seconds. One of 31 tables was stopped after
+  9 minutes, with 5 GB in use.
+- Several fact tables that share many dimensions can be slow with a limit on every foreign key. With
+  tight limits, 7 of 18 with 30 tables took over 5 seconds, and half of those with 40 ran past 20.
+- A warehouse can be slow if the columns of the dimensions' lookups are also in other tables' keys
+  or limits. With such columns in the fact tables' keys, the slowest of 60 with about 40 tables took
+  21 seconds. With limits on them in the dimensions, the slowest of 60 took 12 seconds. With a
+  second table for some lookups, the slowest of 400 took 4 seconds.
+- One table with very many limits takes longer. A fact table with 50 lookups and a limit for each
+  took under a second, and ones with 100 took up to 8 seconds.
+- Tables that overlap heavily need weights with large denominators. Thirty of one size that each had
+  a random half of 30 columns took up to 5 seconds. With 35, the exit code may be 4.
+- A cycle can be built to defeat the search for an order. A triangle beside a chain of tiny tables
   took 5 seconds with 20 tables, and 24 with 22.

@@ -37,6 +37,7 @@ test "reads a file or standard input" with scenarios {
   })
 }
 
+const readme: [u8] = embed "../README.md"
 const follows: [u8] = embed "../examples/follows.join"
 const shops: [u8] = embed "../examples/triangle.join"
 const payments: [u8] = embed "../examples/payments.join"
@@ -45,6 +46,8 @@ test "the README's examples" with scenarios {
   with_tool(() => {
     write_file("follows", follows)
     printed = run_command("follows").stdout
+    expect readme.contains(concat(["```\n", follows, "```"]))
+    expect readme.contains("```\n{printed}```")
     expect printed.contains("Recommended order: likes, posts, follows\n")
     expect printed.contains("follows + likes  10,000,000,000,000  !  follows 1, likes 1\n")
 
